@@ -1,0 +1,92 @@
+// The clockwork: six arms that turn about one axle. It knows nothing of votes or of who rules.
+import ./geometry { Point, hairs_per_mm }
+import ./planets { Planet, planet_count }
+
+// Every gear turns its arm a whole number of times in one cycle, so a flower that's left alone
+// closes on itself.
+pub const cycle_ms = 37_000
+
+// An arm slides to a new length at this speed, so that tinkering can't make a planet jump.
+pub const slide_hairs_per_ms = 8
+
+pub const shortest_arm = 60
+pub const longest_arm = 250
+
+// An arm's length, in millimeters.
+pub type Length = Int where shortest_arm <= it <= longest_arm
+
+// A gear is known by how many turns it gives its arm in a cycle.
+pub type Gear = Int where 2 <= it <= 12
+
+pub const gears: List<Gear> = [2, 3, 4, 5, 7, 8, 10, 12]
+
+// All that a tinkerer may choose about one arm. An arm that isn't reversed turns clockwise.
+pub data Setting { gear: Gear, length: Length, is_reversed: Bool = false }
+
+pub fn Setting.speed(self) -> Int {
+  if @is_reversed { -@gear } else { @gear }
+}
+
+// `travel` is how far the arm has turned, where `cycle_ms` is once round. `extent` is how long it
+// is now, in hairs, which trails behind its setting.
+pub type Arm { pub readonly setting: Setting, pub readonly travel: Int, pub readonly extent: Int }
+  claim shortest_arm * hairs_per_mm <= @extent <= longest_arm * hairs_per_mm
+
+pub fn Arm.new(setting: Setting, percent_round: Int = 0) -> Arm {
+  Arm { setting, travel: cycle_ms * percent_round / 100, extent: setting.length * hairs_per_mm }
+}
+
+pub fn Arm.degrees(self) -> F64 { F64(@travel) * 360.0 / F64(cycle_ms) }
+
+pub fn Arm.tip(self) -> Point { Point.polar(@extent, @degrees().floor_mod(360.0)) }
+
+fn Arm.after(self, ms: Int) -> Arm {
+  require ms >= 0
+  claim result.setting == @setting
+  claim (result.travel - @travel).abs() <= 12 * ms
+  claim (result.extent - @extent).abs() <= slide_hairs_per_ms * ms
+
+  most = slide_hairs_per_ms * ms
+  slide = (@setting.length * hairs_per_mm - @extent).clamp(-most, most)
+  Arm { setting: @setting, travel: @travel + @setting.speed() * ms, extent: @extent + slide }
+}
+
+pub data Machine { arms: [Arm; planet_count] }
+
+// The speeds differ by multiples of five, which gives the first flowers five-fold symmetry.
+pub fn Machine.new() -> Machine {
+  Machine {
+    arms: [
+      Arm(Setting { gear: 8, length: 75, is_reversed: true }, percent_round: 25),
+      Arm(Setting { gear: 12, length: 110 }, percent_round: 0),
+      Arm(Setting { gear: 7, length: 145 }, percent_round: 5),
+      Arm(Setting { gear: 2, length: 180 }, percent_round: 30),
+      Arm(Setting { gear: 8, length: 215, is_reversed: true }, percent_round: 40),
+      Arm(Setting { gear: 3, length: 250, is_reversed: true }, percent_round: 90),
+    ],
+  }
+}
+
+pub fn Machine.arm(self, planet: Planet) -> Arm { @arms[Int(planet)] }
+
+pub fn Machine.setting(self, planet: Planet) -> Setting { @arm(planet).setting }
+
+// Where a planet is, measured from the axle.
+pub fn Machine.place(self, planet: Planet) -> Point { @arm(planet).tip() }
+
+pub fn Machine.run(edit self, ms: Int) {
+  require ms >= 0
+  claim every i, arm in @arms { arm == (old @arms)[i].after(ms) }
+
+  for edit arm in @arms { arm = arm.after(ms) }
+}
+
+pub fn Machine.adjust(edit self, planet: Planet, setting: Setting) {
+  claim @setting(planet) == setting
+  claim every other: Planet { other == planet or @arm(other) == old @arm(other) }
+
+  // Tinkering changes where the planets are going, and never where they are.
+  claim every other: Planet { @place(other) == old @place(other) }
+
+  @arms[Int(planet)].setting = setting
+}
