@@ -1,0 +1,63 @@
+// The vote. It's given only the readings that the page shows, so nothing hidden can sway it.
+import ./planets { Planet, planet_count }
+
+pub type Reading = Int where 0 <= it <= 100
+
+// What the gauges show, with a row for each voter and a column for each candidate.
+pub data Poll { readings: [[Reading; planet_count]; planet_count] }
+
+pub fn Poll.reading(self, voter: Planet, candidate: Planet) -> Reading {
+  @readings[Int(voter)][Int(candidate)]
+}
+
+// A voter backs its fullest gauge, or the later on the ballot of two that are level. If they're all
+// empty, it abstains.
+pub fn Poll.vote(self, voter: Planet) -> Planet? {
+  claim result != some(voter)
+  claim (result is none) == (every other: Planet { other == voter or @reading(voter, other) == 0 })
+  claim if result is some(choice) {
+    every other: Planet {
+      other == voter
+        or @reading(voter, other) < @reading(voter, choice)
+        or (@reading(voter, other) == @reading(voter, choice) and Int(other) <= Int(choice))
+    }
+  }
+
+  var choice: Planet? = none, fullest = 1
+  for candidate in Planet.all {
+    if candidate != voter and @reading(voter, candidate) >= fullest {
+      choice = candidate
+      fullest = @reading(voter, candidate)
+    }
+  }
+
+  choice
+}
+
+pub fn Poll.votes_for(self, candidate: Planet) -> Int {
+  Planet.all.count(voter => @vote(voter) == some(candidate))
+}
+
+pub fn Poll.goodwill_toward(self, candidate: Planet) -> Int {
+  Planet.all.sum(voter => Int(@reading(voter, candidate)))
+}
+
+// Votes come first, and a tie goes to whoever has more goodwill in all.
+pub fn Poll.is_ahead(self, candidate: Planet, rival: Planet) -> Bool {
+  lead = @votes_for(candidate) - @votes_for(rival)
+  lead > 0 or (lead == 0 and @goodwill_toward(candidate) > @goodwill_toward(rival))
+}
+
+// A dead heat goes to whoever is later on the ballot.
+pub fn Poll.winner(self) -> Planet {
+  claim every rival: Planet { @votes_for(rival) <= @votes_for(result) }
+  claim every rival: Planet { not @is_ahead(rival, result) }
+  claim every rival: Planet { Int(rival) <= Int(result) or @is_ahead(result, rival) }
+
+  var leader = Planet.cinder
+  for candidate in Planet.all {
+    if not @is_ahead(leader, candidate) { leader = candidate }
+  }
+
+  leader
+}
