@@ -40,7 +40,7 @@ pub fn Arm.degrees(self) -> F64 { F64(@travel) * 360.0 / F64(cycle_ms) }
 
 pub fn Arm.tip(self) -> Point { Point.polar(@extent, @degrees().floor_mod(360.0)) }
 
-fn Arm.after(self, ms: Int) -> Arm {
+pub fn Arm.after(self, ms: Int) -> Arm {
   require ms >= 0
   claim result.setting == @setting
   claim (result.travel - @travel).abs() <= 12 * ms

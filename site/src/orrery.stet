@@ -1,0 +1,80 @@
+// The machine as it lies on the sheet. Taking office changes this point of view, and nothing else.
+import ./election { Poll }
+import ./geometry { Point }
+import ./machine { Machine, Setting, cycle_ms }
+import ./planets { Planet }
+import ./race { Race, term_ms }
+
+// A winner takes this long to be carried to the middle, which leaves one cycle for its flower.
+pub const procession_ms = term_ms - cycle_ms
+
+// A ruler or a predecessor of none is the old Sun, which sits on the axle.
+pub type Orrery { pub readonly race: Race, pub readonly ruler: Planet?, predecessor: Planet? }
+
+pub fn Orrery.new(machine: Machine) -> Orrery {
+  Orrery { race: Race(machine), ruler: none, predecessor: none }
+}
+
+pub fn Orrery.is_in_procession(self) -> Bool {
+  @ruler != @predecessor and @race.elapsed_ms < procession_ms
+}
+
+fn Orrery.seat_of(self, holder: Planet?) -> Point {
+  if holder is some(planet) { @race.machine.place(planet) } else { Point {} }
+}
+
+// The point of the machine that's in the middle of the sheet.
+fn Orrery.center(self) -> Point {
+  to = @seat_of(@ruler)
+  if not @is_in_procession() { return to }
+  from = @seat_of(@predecessor)
+  Point { x: eased(from.x, to.x, @race.elapsed_ms), y: eased(from.y, to.y, @race.elapsed_ms) }
+}
+
+// A procession starts and stops gently, along the curve 3t² − 2t³.
+fn eased(from: Int, to: Int, ms: Int) -> Int {
+  whole = procession_ms * procession_ms * procession_ms
+  from + (to - from) * (ms * ms * (3 * procession_ms - 2 * ms)) / whole
+}
+
+// Where a planet is on the sheet, measured from the middle.
+pub fn Orrery.place(self, planet: Planet) -> Point {
+  // Once it has been carried there, the ruler is pinned to the very middle.
+  claim if @ruler == some(planet) and @race.elapsed_ms >= 3000 { result == Point { x: 0, y: 0 } }
+
+  @race.machine.place(planet).seen_from(@center())
+}
+
+pub fn Orrery.axle(self) -> Point { Point {}.seen_from(@center()) }
+
+// Whoever rules, and all through a procession, any two planets lie just as far apart on the sheet
+// as they do in the machine, and in the same direction.
+pub proof fn office_keeps_distances(orrery: Orrery, a: Planet, b: Planet) {
+  claim orrery.place(a).x - orrery.place(b).x
+    == orrery.race.machine.place(a).x - orrery.race.machine.place(b).x
+  claim orrery.place(a).y - orrery.place(b).y
+    == orrery.race.machine.place(a).y - orrery.race.machine.place(b).y
+}
+
+// Runs no further than the next beat, and returns the final poll if the bell strikes.
+pub fn Orrery.run(edit self, ms: Int) -> Poll? {
+  require 0 < ms <= @race.ms_to_beat()
+  claim (result is not none) == (ms == old @race.ms_to_bell())
+  claim if result is some(poll) { @ruler == some(poll.winner()) } else { @ruler == old @ruler }
+  claim if result is not none { @race.gauges.is_empty() }
+
+  // At the stroke itself the old ruler is still in the middle, so the picture doesn't jump either.
+  claim if result is not none { @center() == @seat_of(old @ruler) }
+
+  poll = try @race.run(ms)
+  @predecessor = @ruler
+  @ruler = poll.winner()
+  poll
+}
+
+pub fn Orrery.adjust(edit self, planet: Planet, setting: Setting) {
+  claim @race.machine.setting(planet) == setting
+  claim every other: Planet { @place(other) == old @place(other) }
+
+  @race.adjust(planet, setting)
+}

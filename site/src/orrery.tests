@@ -1,0 +1,49 @@
+import ./geometry { squared_distance }
+
+fn run_to_bell(edit orrery: Orrery, step_ms: Int = 50) -> Poll {
+  loop {
+    if orrery.run(min(step_ms, orrery.race.ms_to_beat())) is some(poll) { return poll }
+  }
+}
+
+// These winners were worked out by a separate model, in floating point.
+test "left alone, the office changes hands among everyone but Rime" {
+  var orrery = Orrery(Machine())
+  winners = List.filled_by(8, _ => run_to_bell(edit orrery).winner())
+  expect winners == [:bombast, :cinder, :vesper, :duchess, :vesper, :bombast, :cinder, :moss]
+}
+
+test "the forecast comes true at any frame rate" (planet: Planet, setting: Setting, frame: u8) {
+  var orrery = Orrery(Machine())
+  _ = orrery.run(13)
+  orrery.adjust(planet, setting)
+  forecast = orrery.race.forecast()
+  expect run_to_bell(edit orrery, step_ms: Int(frame) + 4) == forecast
+}
+
+test "the axle swings round the ruler at arm's length" {
+  var orrery = Orrery(Machine())
+  _ = run_to_bell(edit orrery)
+  expect orrery.axle() == Point {} and orrery.is_in_procession()
+  for _ in 0..60 { _ = orrery.run(50) }
+  expect orrery.place(:bombast) == Point {}
+  expect F64(squared_distance(orrery.axle(), Point {})).sqrt().is_near(18_000.0, 1.0)
+}
+
+test "no planet leaps across the sheet, through any tinkering and two elections" (
+  changes: List<(Planet, Setting)>,
+) {
+  var orrery = Orrery(Machine())
+  for step in 0..3400 {
+    before = Planet.all.map(planet => orrery.place(planet))
+    if step % 150 == 0 and changes.get(step / 150) is some((planet, setting)) {
+      orrery.adjust(planet, setting)
+    }
+
+    // Two of the fastest arms and a procession come to under 1.3 mm a millisecond.
+    _ = orrery.run(25)
+    for i, planet in Planet.all {
+      expect squared_distance(before[i], orrery.place(planet)) < 3250 * 3250
+    }
+  }
+}

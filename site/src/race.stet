@@ -1,0 +1,60 @@
+// One campaign after another. A race doesn't know who rules, so holding office can't affect it.
+import ./election { Poll }
+import ./goodwill { Gauges }
+import ./machine { Machine, Setting }
+import ./planets { Planet }
+
+// The time from one bell to the next.
+pub const term_ms = 40_000
+
+// The gauges move once a beat, whatever the frame rate, so every screen sees the same election.
+pub const beat_ms = 50
+
+pub type Race {
+  pub readonly machine: Machine,
+  pub readonly gauges: Gauges,
+  pub readonly elapsed_ms: Int,
+}
+  claim 0 <= @elapsed_ms < term_ms
+  // Every term begins with empty gauges.
+  claim @elapsed_ms > 0 or @gauges.is_empty()
+
+pub fn Race.new(machine: Machine) -> Race { Race { machine, gauges: Gauges(), elapsed_ms: 0 } }
+
+pub fn Race.ms_to_beat(self) -> Int { beat_ms - @elapsed_ms % beat_ms }
+
+pub fn Race.ms_to_bell(self) -> Int { term_ms - @elapsed_ms }
+
+// Runs no further than the next beat. If the bell strikes, this returns what the gauges read just
+// before they were emptied.
+pub fn Race.run(edit self, ms: Int) -> Poll? {
+  require 0 < ms <= @ms_to_beat()
+  claim (result is not none) == (ms == old @ms_to_bell())
+  claim (result is not none) == (@elapsed_ms == 0)
+
+  // The arms move in just the same way whether or not there's an election.
+  claim every planet: Planet { @machine.arm(planet) == (old @machine).arm(planet).after(ms) }
+
+  @machine.run(ms)
+  @elapsed_ms += ms
+  if @elapsed_ms % beat_ms == 0 { @gauges.canvass(@machine.arms.map(arm => arm.tip())) }
+  if @elapsed_ms < term_ms { return none }
+
+  @elapsed_ms = 0
+  replace(edit @gauges, Gauges()).poll()
+}
+
+pub fn Race.adjust(edit self, planet: Planet, setting: Setting) {
+  claim @machine.setting(planet) == setting
+  claim @gauges == old @gauges and @elapsed_ms == old @elapsed_ms
+
+  @machine.adjust(planet, setting)
+}
+
+// What the gauges will read at the bell, if nobody touches the machine before then.
+pub fn Race.forecast(self) -> Poll {
+  var rehearsal = copy self
+  loop {
+    if rehearsal.run(rehearsal.ms_to_beat()) is some(poll) { return poll }
+  }
+}
