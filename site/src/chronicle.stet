@@ -1,0 +1,75 @@
+// The reigns so far, each with its own flower and its caption.
+import ./election { Poll }
+import ./flower { Flower }
+import ./orrery { Orrery }
+import ./planets { Planet }
+import ./promises
+
+// Reign 0 is the old Sun's, whose ruler is none.
+pub data Reign {
+  key number: Int,
+  ruler: Planet?,
+  promise: Text,
+  mandate: Text,
+  flower: Flower = Flower(),
+}
+
+pub fn Reign.ruler_name(self) -> Str { @ruler?.title else "The Old Sun" }
+
+pub type Chronicle { pub readonly past: List<Frozen<Reign>> = [], pub readonly current: Reign }
+  // No reign is missing from the record.
+  claim @current.number == @past.size
+  claim every i, reign in @past { reign.number == i }
+
+pub fn Chronicle.new() -> Chronicle {
+  Chronicle {
+    current: Reign { number: 0, ruler: none, promise: promises.farewell, mandate: "Never elected" },
+  }
+}
+
+// Runs the orrery for some time, and records all that it draws and everyone it elects.
+pub fn Chronicle.follow(edit self, edit orrery: Orrery, ms: Int) {
+  var left = ms
+  while left >= orrery.race.ms_to_beat() {
+    left -= orrery.race.ms_to_beat()
+    bell = orrery.run(orrery.race.ms_to_beat())
+
+    // The pens finish their flower at the stroke of the bell, and are lifted for the procession.
+    if bell is not none or not orrery.is_in_procession() { @trace(orrery) }
+    if bell is some(poll) { @inaugurate(poll) }
+  }
+
+  // This stops short of a beat, so it can't reach the bell.
+  if left > 0 { _ = orrery.run(left) }
+}
+
+fn Chronicle.trace(edit self, orrery: Orrery) {
+  for pen in Planet.all {
+    if some(pen) != @current.ruler { @current.flower.draw_to(pen, orrery.place(pen)) }
+  }
+}
+
+fn Chronicle.inaugurate(edit self, poll: Poll) {
+  winner = poll.winner()
+  next = Reign {
+    number: @current.number + 1,
+    ruler: winner,
+    promise: promises.promise(winner, @terms_won(winner)),
+    mandate: "Elected {margin(poll)}",
+  }
+
+  @past.push(Frozen.of(replace(edit @current, next)))
+}
+
+pub fn Chronicle.terms_won(self, planet: Planet) -> Int {
+  earlier = @past.count(reign => reign.ruler == some(planet))
+  if @current.ruler == some(planet) { earlier + 1 } else { earlier }
+}
+
+// How the winner wins, as in "with 3 votes".
+pub fn margin(poll: Poll) -> Text {
+  votes = poll.votes_for(poll.winner())
+  if votes == 0 { return "by default, with no votes cast" }
+  is_tied = Planet.all.count(planet => poll.votes_for(planet) == votes) > 1
+  "with {votes.with_noun("vote", "votes")}{if is_tied { ", on a tie-break" } else { "" }}"
+}

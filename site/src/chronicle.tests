@@ -1,0 +1,40 @@
+import ./machine { Machine }
+
+fn chronicle_after(seconds: Int, frame_ms: Int = 1000) -> Chronicle {
+  var orrery = Orrery(Machine()), chronicle = Chronicle()
+  for _ in 0..seconds * 1000 / frame_ms { chronicle.follow(edit orrery, frame_ms) }
+  chronicle
+}
+
+test "a reign that's left alone closes its flower, in which the ruler draws nothing" {
+  reign = chronicle_after(80).past[1]
+  expect reign.ruler == some(Planet.bombast) and reign.flower.trail(:bombast).end is none
+  for pen in Planet.all.filter(planet => planet != :bombast) {
+    points = reign.flower.trail(pen).points.words().list()
+    expect points.size == 741 and points.first() == points.last()
+  }
+
+  // Rime's arm and Bombast's come to 430 mm when they point opposite ways.
+  expect reign.flower.radius_mm.is_near(430.0, 0.1)
+}
+
+test "the flowers don't depend on the frame rate" {
+  expect chronicle_after(50, frame_ms: 16) == chronicle_after(50)
+}
+
+test "a planet that's returned to office makes a new promise" {
+  chronicle = chronicle_after(240)
+  expect chronicle.past[1].promise == "I shall double the size of infinity."
+  expect chronicle.current.promise == "More gravity for all, and the comets will pay for it."
+  expect Planet.all.map(planet => chronicle.terms_won(planet)) == [1, 2, 0, 2, 1, 0]
+}
+
+test "the margin says when it took a tie-break, or nobody voted" {
+  var poll = Poll { readings: [[0; 6]; 6] }
+  expect margin(poll) == "by default, with no votes cast"
+  poll.readings[0][1] = 5
+  poll.readings[1][0] = 5
+  expect margin(poll) == "with 1 vote, on a tie-break"
+  poll.readings[2][1] = 5
+  expect margin(poll) == "with 2 votes"
+}

@@ -1,0 +1,21 @@
+// What the pens leave on the paper during one reign.
+import ./geometry { Point, squared_distance, to_mm }
+import ./planets { Planet, planet_count }
+
+// One pen's line. It's kept as an SVG polyline's points, since it's drawn far more often than it
+// grows. `end` is none until the pen has touched the paper.
+pub data Trail { points: Text = "", end: Point? = none }
+
+pub type Flower { trails: List<Trail>, pub readonly radius_mm: F64 = 0.0 }
+  claim @trails.size == planet_count
+
+pub fn Flower.new() -> Flower { Flower { trails: List.filled(planet_count, Trail {}) } }
+
+pub fn Flower.trail(self, pen: Planet) -> read Trail { @trails[Int(pen)] }
+
+pub fn Flower.draw_to(edit self, pen: Planet, place: Point) {
+  edit trail = @trails[Int(pen)]
+  trail.points.add("{to_mm(place.x).to_fixed(1)},{to_mm(place.y).to_fixed(1)} ")
+  trail.end = place
+  @radius_mm = max(@radius_mm, to_mm(place.x).hypot(to_mm(place.y)))
+}
