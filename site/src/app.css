@@ -1,0 +1,16 @@
+main {
+  display: grid;
+  grid-template:
+    "title stage desk" auto
+    "reigns stage desk" minmax(0, 1fr)
+    / clamp(14rem, 18vw, 21rem) minmax(0, 1fr) clamp(22rem, 25vw, 27rem);
+  height: calc(100dvh - 20px);
+  margin: 10px;
+  background: none;
+  border: 1px solid var(--faded);
+  outline: 1px solid var(--rule);
+  outline-offset: 3px;
+}
+
+header { grid-area: title; display: grid; gap: 0.6rem; padding: 1rem; }
+.stage { grid-area: stage; position: relative; min-height: 0; overflow: hidden; }

@@ -1,0 +1,24 @@
+// Helpers with which the page tests open the page and read its drawing.
+import test_tabs { BrowserTab, css, open_blank_tab, wait }
+
+// Four frames a second are enough to keep the machine in step with the clock.
+pub fn open_page() -> BrowserTab {
+  tab = open_blank_tab()
+  tab.set_frame_rate(4)
+  tab.visit("/")
+  tab
+}
+
+// The numbers in an element's transform, such as "translate(3 4)" or "rotate(90)".
+pub fn transform_of(tab: BrowserTab, selector: Str) -> List<F64> {
+  transform = tab.attribute(css(selector), "transform") else panic("{selector} has no transform")
+  (_, some(rest)) = transform.cut('(') else panic("the transform has another form")
+  rest.replace(")", "").words().list().filter_map(word => word.to_float())
+}
+
+pub fn on_sheet(planet: Str) -> Text { ".candidate[data-planet={planet}]" }
+
+pub fn gap(tab: BrowserTab, first: Str, second: Str) -> F64 {
+  (a, b) = (transform_of(tab, first), transform_of(tab, second))
+  (a[0] - b[0]).hypot(a[1] - b[1])
+}

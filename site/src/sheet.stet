@@ -1,0 +1,58 @@
+// The drawing in the middle of the page, in which one unit is one millimeter.
+import ./bodies { Body, Crown, OldSun }
+import ./dial { Dial }
+import ./drafting { line_between, moved_to }
+import ./petals { Petals }
+import ./planets { Planet }
+import ./session
+
+// There's room for two of the longest arms end to end, so the scale never has to change.
+const half_width = 545.0
+
+pub view Sheet() {
+  <svg
+    class="drawing"
+    viewBox="{-half_width} {-half_width} {2.0 * half_width} {2.0 * half_width}"
+    role="img"
+    aria-label="A clockwork model of the planets, turning about {session.chronicle.current.ruler_name()}"
+  >
+    <Dial/>
+    <Ink/>
+    <g id="axle" transform={moved_to(session.orrery.axle())}>
+      if session.orrery.ruler is none { <Crown/> }
+      <OldSun is_retired={session.orrery.ruler is not none}/>
+    </g>
+    if session.orrery.ruler is some(ruler) {
+      <g id="throne" transform={moved_to(session.orrery.place(ruler))}>
+        <Crown key={session.chronicle.current.number}/>
+      </g>
+    }
+    for planet in Planet.all { <Candidate planet={planet}/> }
+  </svg>
+}
+
+view Ink() {
+  if session.chronicle.past.last() is some(last) {
+    <Petals key={last.number} class="old-ink" flower={last.flower}/>
+  }
+  <Petals class="ink" flower={session.chronicle.current.flower}/>
+
+  // A flower grows only once a beat, so these lines join it to the pens in between.
+  for pen in Planet.all {
+    if session.chronicle.current.flower.trail(pen).end is some(end) {
+      <path class="ink" d={line_between(end, session.orrery.place(pen))} stroke={pen.color}/>
+    }
+  }
+}
+
+view Candidate(planet: Planet) {
+  <g
+    class="candidate"
+    data-planet={planet.name}
+    style.color={planet.color}
+    transform={moved_to(session.orrery.place(planet))}
+  >
+    <Body planet={planet}/>
+    <text y={planet.radius + 19.0}>{planet.title}</text>
+  </g>
+}
