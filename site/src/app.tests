@@ -1,5 +1,5 @@
 import test_tabs { css, role, wait }
-import ./reading { gap, on_sheet, open_page, transform_of }
+import ./reading { gap, number_in, on_sheet, open_page, transform_of }
 
 with test_tabs
 
@@ -37,5 +37,19 @@ test "each pen's line ends at its planet, and the ruler has none" {
     place = transform_of(tab, on_sheet(pen))
     points = tab.attribute(css(".ink [data-pen={pen}]"), "points") else ""
     expect points.ends_with(" {place[0].to_fixed(1)},{place[1].to_fixed(1)} ")
+  }
+}
+
+test "each arm reaches from the old axle to its planet" {
+  tab = open_page()
+  wait(17s)
+  axle = transform_of(tab, "#apparatus")
+  expect axle == transform_of(tab, "#axle")
+  for planet in ["cinder", "bombast", "rime"] {
+    angle = transform_of(tab, ".arm[data-planet={planet}]")[0].to_radians()
+    length = number_in(tab, ".arm[data-planet={planet}] .rod", "width")
+    place = transform_of(tab, on_sheet(planet))
+    expect place[0].is_near(axle[0] + length * angle.cos(), 0.1)
+    expect place[1].is_near(axle[1] + length * angle.sin(), 0.1)
   }
 }

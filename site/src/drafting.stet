@@ -9,13 +9,13 @@ pub fn line_between(a: Point, b: Point) -> Text {
   "M{to_mm(a.x)} {to_mm(a.y)} L{to_mm(b.x)} {to_mm(b.y)}"
 }
 
-fn polar(radius: F64, degrees: F64) -> Text {
+pub fn polar(radius: F64, degrees: F64) -> Text {
   angle = degrees.to_radians()
   "{(radius * angle.cos()).to_fixed(1)} {(radius * angle.sin()).to_fixed(1)}"
 }
 
 // Repeats a piece of path at even steps round a circle, giving it each one's angle in degrees.
-fn all_round(count: Size, piece: fn(F64) -> Text) -> Text {
+pub fn all_round(count: Size, piece: fn(F64) -> Text) -> Text {
   List.filled_by(count, i => piece(360.0 * F64(i) / F64(count))).join(" ")
 }
 

@@ -22,3 +22,7 @@ pub fn gap(tab: BrowserTab, first: Str, second: Str) -> F64 {
   (a, b) = (transform_of(tab, first), transform_of(tab, second))
   (a[0] - b[0]).hypot(a[1] - b[1])
 }
+
+pub fn number_in(tab: BrowserTab, selector: Str, attribute: Str) -> F64 {
+  tab.attribute(css(selector), attribute)?.to_float() else panic("{attribute} isn't a number")
+}

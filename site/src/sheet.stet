@@ -1,4 +1,5 @@
 // The drawing in the middle of the page, in which one unit is one millimeter.
+import ./apparatus { Apparatus }
 import ./bodies { Body, Crown, OldSun }
 import ./dial { Dial }
 import ./drafting { line_between, moved_to }
@@ -17,6 +18,7 @@ pub view Sheet() {
     aria-label="A clockwork model of the planets, turning about {session.chronicle.current.ruler_name()}"
   >
     <Dial/>
+    <g id="apparatus" transform={moved_to(session.orrery.axle())}><Apparatus/></g>
     <Ink/>
     <g id="axle" transform={moved_to(session.orrery.axle())}>
       if session.orrery.ruler is none { <Crown/> }

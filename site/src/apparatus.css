@@ -1,0 +1,8 @@
+.frame { fill: none; stroke: var(--rule); }
+.frame circle:first-child { fill: #0a244755; }
+.struts { stroke-dasharray: 14 4 2 4; opacity: 0.6; }
+
+.train { fill: var(--ink); fill-opacity: 0.04; stroke: var(--faded); stroke-opacity: 0.32; stroke-linejoin: round; }
+.train > :last-child { fill: currentColor; fill-opacity: 0.07; stroke: currentColor; stroke-opacity: 0.5; stroke-width: 1.3; }
+
+.arm { fill: color-mix(in srgb, currentColor 22%, var(--deep)); stroke: var(--ink); stroke-width: 1.1; }
