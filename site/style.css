@@ -45,4 +45,7 @@ h2, .lettering {
   color: var(--faded);
 }
 
+h2 { display: flex; flex-wrap: wrap; justify-content: space-between; align-items: baseline; column-gap: 1rem; color: var(--ink); }
+h2 small { font: 0.78rem var(--font-sans); letter-spacing: 0; text-transform: none; color: var(--faded); }
+
 q { font: italic 1.05rem / 1.25 var(--font-heading); }

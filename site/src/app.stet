@@ -1,3 +1,4 @@
+import ./hustings { Hustings }
 import ./session
 import ./sheet { Sheet }
 
@@ -11,5 +12,6 @@ view Page() {
       <p role="timer">"Bell in {session.seconds_to_bell} s"</p>
     </header>
     <div class="stage"><Sheet/></div>
+    <div class="desk"><Hustings/></div>
   </main>
 }

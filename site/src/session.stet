@@ -12,6 +12,7 @@ const longest_frame_ms = 250
 pub var orrery = Orrery(Machine())
 pub var chronicle = Chronicle()
 
+pub live poll = @orrery.race.gauges.poll()
 pub live seconds_to_bell = @orrery.race.ms_to_bell().ceil_div(1000)
 
 task open_late { advance(opening_ms) }

@@ -1,6 +1,7 @@
 // The drawing in the middle of the page, in which one unit is one millimeter.
 import ./apparatus { Apparatus }
-import ./bodies { Body, Crown, OldSun }
+import ./bodies { Crown, OldSun }
+import ./candidates { Candidates }
 import ./dial { Dial }
 import ./drafting { line_between, moved_to }
 import ./petals { Petals }
@@ -29,7 +30,7 @@ pub view Sheet() {
         <Crown key={session.chronicle.current.number}/>
       </g>
     }
-    for planet in Planet.all { <Candidate planet={planet}/> }
+    <Candidates/>
   </svg>
 }
 
@@ -45,16 +46,4 @@ view Ink() {
       <path class="ink" d={line_between(end, session.orrery.place(pen))} stroke={pen.color}/>
     }
   }
-}
-
-view Candidate(planet: Planet) {
-  <g
-    class="candidate"
-    data-planet={planet.name}
-    style.color={planet.color}
-    transform={moved_to(session.orrery.place(planet))}
-  >
-    <Body planet={planet}/>
-    <text y={planet.radius + 19.0}>{planet.title}</text>
-  </g>
 }

@@ -1,0 +1,63 @@
+// The planets on the sheet, with their little gauges and the company that they're keeping.
+import ./bodies { Body }
+import ./drafting { line_between, moved_to }
+import ./goodwill { closeness }
+import ./planets { Planet }
+import ./session
+
+const tube_width = 7.0
+const tube_height = 25.0
+
+pub view Candidates() {
+  for i, planet in Planet.all key i {
+    for other in Planet.all[..i] { <Handshake first={other} second={planet}/> }
+  }
+  for planet in Planet.all { <Candidate planet={planet}/> }
+}
+
+view Handshake(first: Planet, second: Planet) {
+  (from, to) = (session.orrery.place(first), session.orrery.place(second))
+  company = closeness(from, to)
+
+  if company > 0 {
+    <g class="handshake" data-pair="{first.name}-{second.name}">
+      <path class="glow" d={line_between(from, to)} stroke-opacity={F64(company) / 400.0}/>
+      <path class="dots" d={line_between(from, to)}/>
+    </g>
+  }
+}
+
+view Candidate(planet: Planet) {
+  <g
+    class="candidate"
+    data-planet={planet.name}
+    style.color={planet.color}
+    transform={moved_to(session.orrery.place(planet))}
+  >
+    <Tubes voter={planet}/>
+    <Body planet={planet}/>
+    <text y={planet.radius + 19.0}>{planet.title}</text>
+  </g>
+}
+
+// A voter carries a tube for each of its rivals, with a bead over the one that has its vote.
+view Tubes(voter: Planet) {
+  live rivals = Planet.all.filter(planet => planet != voter)
+  live width = tube_width * F64(@rivals.size)
+  live vote = session.poll.vote(voter)
+
+  <g class="tubes" transform="translate({-@width / 2.0} {-voter.radius - 8.0}) scale(1 -1)">
+    <path
+      class="rack"
+      d="M-2 -2 V{tube_height + 1.0} H{@width + 2.0} V-2 Z M{@width / 2.0} -2 v-6"
+    />
+    for i, rival in @rivals key i {
+      middle = tube_width * (F64(i) + 0.5)
+      level = tube_height * F64(session.poll.reading(voter, rival)) / 100.0
+      <rect data-for={rival.name} x={middle - 2.75} width="5.5" height={level} fill={rival.color}/>
+      if @vote == some(rival) {
+        <circle data-for={rival.name} cx={middle} cy={tube_height + 6.0} r="4" fill={rival.color}/>
+      }
+    }
+  </g>
+}

@@ -1,0 +1,71 @@
+import test_tabs { BrowserTab, css, wait }
+import ./reading { gap, number_in, on_sheet, open_page, transform_of }
+
+with test_tabs
+
+fn shown(tab: BrowserTab, voter: Planet, candidate: Planet) -> Int {
+  if voter == candidate { return 0 }
+  texts = tab.texts(css("[data-voter={voter.name}] [data-for={candidate.name}]"))
+  texts[0].to_int() else panic("a gauge doesn't show a number")
+}
+
+// Counts the votes from the numbers on the board, and checks all else that's shown against them.
+fn recount(tab: BrowserTab) -> Planet {
+  var votes = List.filled(6, 0), sums = List.filled(6, 0)
+  for voter in Planet.all {
+    row = Planet.all.map(candidate => shown(tab, voter, candidate))
+    for i, reading in row { sums[i] += reading }
+    choice = row.find_last_where(reading => reading > 0 and some(reading) == row.max())
+    check_marks(tab, voter, row, choice.map(i => Planet.all[i]))
+    if choice is some(i) { votes[i] += 1 }
+  }
+
+  expect tab.texts(css(".votes td")) == votes.map(count => "{count}")
+  expect tab.texts(css(".sums td")) == sums.map(sum => "{sum}")
+  leader = Planet.all.sorted_by(planet => (votes[Int(planet)], sums[Int(planet)]))[5]
+  expect tab.attribute(css(".leading"), "data-for") == leader.name
+  leader
+}
+
+fn check_marks(tab: BrowserTab, voter: Planet, row: [Int], choice: Planet?) {
+  for rival in Planet.all.filter(planet => planet != voter) {
+    tube = "{on_sheet(voter.name)} rect[data-for={rival.name}]"
+    expect number_in(tab, tube, "height") == F64(row[Int(rival)]) / 4.0
+  }
+
+  for mark in ["[data-voter={voter.name}] .vote", "{on_sheet(voter.name)} .tubes circle"] {
+    if choice is some(planet) {
+      expect tab.attribute(css(mark), "data-for") == planet.name
+    } else {
+      expect tab.count(css(mark)) == 0
+    }
+  }
+}
+
+test "the votes follow the gauges that are shown, which the bell then empties" {
+  tab = open_page()
+  expect tab.count(css(".gauge")) == 30 and tab.count(css("[data-voter=moss] [data-for=moss]")) == 0
+  _ = recount(tab)
+  wait(14.75s)
+  leader = recount(tab)
+  wait(250ms)
+  expect tab.texts(css(".gauge, .votes td, .sums td")) == List.filled(42, "0")
+  expect tab.count(css(".vote, .leading")) == 0
+  wait(1s)
+  _ = recount(tab)
+  wait(2s)
+  expect transform_of(tab, on_sheet(leader.name)) == [0.0, 0.0]
+}
+
+test "a dotted line joins two planets just when they're within 100 mm" {
+  tab = open_page()
+  var seen = 0
+  for _ in 0..10 {
+    wait(250ms)
+    lines = tab.count(css("[data-pair=cinder-vesper]"))
+    expect (lines == 1) == (gap(tab, on_sheet("cinder"), on_sheet("vesper")) < 100.0)
+    seen += lines
+  }
+
+  expect 0 < seen < 10
+}
