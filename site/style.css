@@ -49,3 +49,12 @@ h2 { display: flex; flex-wrap: wrap; justify-content: space-between; align-items
 h2 small { font: 0.78rem var(--font-sans); letter-spacing: 0; text-transform: none; color: var(--faded); }
 
 q { font: italic 1.05rem / 1.25 var(--font-heading); }
+
+button {
+  border: 1px solid var(--rule);
+  background: #0a2447b0;
+  box-shadow: none;
+  color: var(--ink);
+}
+
+button:enabled:hover { border-color: var(--ink); }

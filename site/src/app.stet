@@ -1,3 +1,4 @@
+import ./gearbox { Gearbox }
 import ./hustings { Hustings }
 import ./session
 import ./sheet { Sheet }
@@ -12,6 +13,6 @@ view Page() {
       <p role="timer">"Bell in {session.seconds_to_bell} s"</p>
     </header>
     <div class="stage"><Sheet/></div>
-    <div class="desk"><Hustings/></div>
+    <div class="desk"><Gearbox/><Hustings/></div>
   </main>
 }

@@ -6,3 +6,7 @@
 .train > :last-child { fill: currentColor; fill-opacity: 0.07; stroke: currentColor; stroke-opacity: 0.5; stroke-width: 1.3; }
 
 .arm { fill: color-mix(in srgb, currentColor 22%, var(--deep)); stroke: var(--ink); stroke-width: 1.1; }
+
+.train.chosen, .train.chosen > :last-child { fill: currentColor; fill-opacity: 0.12; stroke: currentColor; stroke-opacity: 0.8; }
+.arm.chosen { stroke: currentColor; stroke-width: 2; }
+.course { fill: none; stroke-width: 1.6; stroke-dasharray: 7 7; opacity: 0.7; }

@@ -16,6 +16,7 @@ pub view Apparatus() {
     <path class="struts" d={ticks(6, 40.0, frame_radius + 34.0)}/>
   </g>
   for planet in Planet.all { <Train planet={planet}/> }
+  <circle class="course" r={session.setting.length} stroke={session.chosen.color}/>
   for planet in Planet.all { <Arm planet={planet}/> }
 }
 
@@ -25,6 +26,7 @@ view Train(planet: Planet) {
 
   <g
     class="train"
+    class.chosen={planet == session.chosen}
     data-planet={planet.name}
     style.color={planet.color}
     transform={turned_by(@bearing)}
@@ -49,6 +51,7 @@ view Arm(planet: Planet) {
 
   <g
     class="arm"
+    class.chosen={planet == session.chosen}
     data-planet={planet.name}
     style.color={planet.color}
     transform={turned_by(@arm.degrees())}

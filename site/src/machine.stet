@@ -12,6 +12,9 @@ pub const slide_hairs_per_ms = 8
 pub const shortest_arm = 60
 pub const longest_arm = 250
 
+// The controls set an arm's length in steps of this size.
+pub const notch_mm = 5
+
 // An arm's length, in millimeters.
 pub type Length = Int where shortest_arm <= it <= longest_arm
 

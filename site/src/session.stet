@@ -1,7 +1,9 @@
 // The page's state, and the clock that drives it.
 import ./chronicle { Chronicle }
-import ./machine { Machine }
+import ./machine { Gear, Length, Machine, Setting }
 import ./orrery { Orrery }
+import ./planets { Planet }
+import ./race { Race }
 
 // The page opens late in the old Sun's reign, so that the first election isn't long in coming.
 const opening_ms = 25_000
@@ -12,6 +14,13 @@ const longest_frame_ms = 250
 pub var orrery = Orrery(Machine())
 pub var chronicle = Chronicle()
 
+// A forecast rehearses the rest of the term, so it's only made again after a change or a bell.
+pub var forecast = Race(Machine()).forecast()
+
+// The planet whose arm the controls work on.
+pub var chosen = Planet.rime
+
+pub live setting = @orrery.race.machine.setting(@chosen)
 pub live poll = @orrery.race.gauges.poll()
 pub live seconds_to_bell = @orrery.race.ms_to_bell().ceil_div(1000)
 
@@ -28,4 +37,23 @@ task keep_time {
 
 fn next_frame_ms() -> Int { (await Window.next_frame()).round().to_int_clamped() }
 
-fn advance(ms: Int) { @chronicle.follow(edit @orrery, ms) }
+fn advance(ms: Int) {
+  does_bell_strike = ms >= @orrery.race.ms_to_bell()
+  @chronicle.follow(edit @orrery, ms)
+  if does_bell_strike { @forecast = @orrery.race.forecast() }
+}
+
+pub fn choose(planet: Planet) { @chosen = planet }
+
+pub fn adjust(planet: Planet, to: Setting) {
+  @orrery.adjust(planet, to)
+  @forecast = @orrery.race.forecast()
+}
+
+pub fn swap_gear(gear: Gear) { adjust(@chosen, Setting { ..@setting, gear }) }
+
+pub fn stretch_arm(length: Length) { adjust(@chosen, Setting { ..@setting, length }) }
+
+pub fn reverse_wheel() {
+  adjust(@chosen, Setting { ..@setting, is_reversed: not @setting.is_reversed })
+}
