@@ -1,3 +1,4 @@
+import widgets/toasts
 import ./gearbox { Gearbox }
 import ./hustings { Hustings }
 import ./session
@@ -14,5 +15,6 @@ view Page() {
     </header>
     <div class="stage"><Sheet/></div>
     <div class="desk"><Gearbox/><Hustings/></div>
+    <toasts.ToastList/>
   </main>
 }

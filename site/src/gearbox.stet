@@ -29,6 +29,14 @@ pub view Gearbox() {
       </div>
     </tabs.Panel>
     <Forecast/>
+    <button on.click={session.call_fixer()}>
+      <Icon name={icons.wrench}/>
+      if session.call_fixer.running {
+        "The fixer has stopped the clock…"
+      } else {
+        "Call the fixer for {session.chosen.title}"
+      }
+    </button>
   </section>
 }
 

@@ -71,3 +71,38 @@ test "after the bell, the forecast is for the next election" {
   wait(15s)
   expect tab.texts(css(".forecast b")) == ["Cinder"]
 }
+
+test "the fixer says what it changed, and its planet wins" {
+  tab = open_page()
+  tab.click("Call the fixer for Rime")
+  wait(100ms)
+  expect tab.is_visible("Nobody saw a thing. Rime now has an arm of 85 mm.")
+  expect shown_setting(tab) == ["12", "85 mm", "Counterclockwise"]
+  tab.click("Call the fixer for Rime")
+  wait(100ms)
+  expect tab.is_visible("Rime is going to win already. The fixer keeps the fee.")
+  wait(19s)
+  expect transform_of(tab, on_sheet("rime")) == [0.0, 0.0]
+}
+
+test "a fixer who's called too late changes nothing" {
+  tab = open_page()
+  wait(14.75s)
+  tab.click("Call the fixer for Rime")
+  wait(100ms)
+  expect tab.is_visible("The fixer can't find a way in time. Ask again after the bell.")
+  expect shown_setting(tab) == ["12", "250 mm", "Counterclockwise"]
+}
+
+test "tinkering sends a busy fixer away, and the clock goes on" {
+  tab = open_page()
+
+  // Early in a term, the rehearsals are too long to be done in one go.
+  wait(15s)
+  tab.click("Call the fixer for Rime")
+  expect tab.is_visible("The fixer has stopped the clock…")
+  tab.click("Reverse")
+  wait(2.5s)
+  expect shown_setting(tab) == ["12", "250 mm", "Clockwise"] and tab.count(css(".toast")) == 0
+  expect tab.texts(role(:timer)) == ["Bell in 38 s"]
+}

@@ -1,5 +1,7 @@
 // The page's state, and the clock that drives it.
+import widgets/toasts
 import ./chronicle { Chronicle }
+import ./fixer { Progress, Search, Tweak }
 import ./machine { Gear, Length, Machine, Setting }
 import ./orrery { Orrery }
 import ./planets { Planet }
@@ -27,6 +29,8 @@ pub live seconds_to_bell = @orrery.race.ms_to_bell().ceil_div(1000)
 task open_late { advance(opening_ms) }
 
 task keep_time {
+  run while not call_fixer.running
+
   var last_frame = await next_frame_ms()
   loop {
     now = await next_frame_ms()
@@ -56,4 +60,31 @@ pub fn stretch_arm(length: Length) { adjust(@chosen, Setting { ..@setting, lengt
 
 pub fn reverse_wheel() {
   adjust(@chosen, Setting { ..@setting, is_reversed: not @setting.is_reversed })
+}
+
+// A plan only suits the moment that it was made for. So the clock stops during the search, and the
+// search is dropped if anyone else tinkers.
+pub action call_fixer() {
+  skip if running
+
+  (race, favorite) = (@orrery.race, @chosen)
+  var search = Search(race, favorite)
+  while @orrery.race == race {
+    match search.work() {
+      :searching => await sleep(1ms)
+      :found => return carry_out(search.plan(), favorite)
+      :gave_up =>
+        return toasts.show("The fixer can't find a way in time. Ask again after the bell.")
+    }
+  }
+}
+
+fn carry_out(plan: [Tweak], favorite: Planet) {
+  for tweak in plan { adjust(tweak.planet, tweak.to) }
+  if plan.is_empty() {
+    toasts.show("{favorite.title} is going to win already. The fixer keeps the fee.")
+  } else {
+    report = plan.map(tweak => tweak.sentence()).join(" ")
+    toasts.show("Nobody saw a thing. {report}", duration: 8s)
+  }
 }
