@@ -58,3 +58,5 @@ button {
 }
 
 button:enabled:hover { border-color: var(--ink); }
+
+dialog { border: 1px solid var(--faded); background: var(--deep); color: var(--ink); }

@@ -12,7 +12,8 @@ main {
   outline-offset: 3px;
 }
 
-header { grid-area: title; display: grid; gap: 0.6rem; padding: 1rem; }
+header { grid-area: title; display: grid; gap: 0.6rem; padding: 1rem; border-right: 1px solid var(--rule); }
+header p { margin: 0; }
 .stage { grid-area: stage; position: relative; min-height: 0; overflow: hidden; }
 .desk { grid-area: desk; overflow-y: auto; border-left: 1px solid var(--rule); }
 .desk > :global(section) { display: grid; gap: 0.55rem; padding: 0.75rem 1rem; border-bottom: 1px solid var(--rule); }

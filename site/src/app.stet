@@ -1,6 +1,8 @@
 import widgets/toasts
+import widgets/tooltips
 import ./gearbox { Gearbox }
 import ./hustings { Hustings }
+import ./reigns { Reigns }
 import ./session
 import ./sheet { Sheet }
 
@@ -15,6 +17,8 @@ view Page() {
     </header>
     <div class="stage"><Sheet/></div>
     <div class="desk"><Gearbox/><Hustings/></div>
+    <Reigns/>
+    <tooltips.Tooltips/>
     <toasts.ToastList/>
   </main>
 }

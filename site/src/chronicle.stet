@@ -16,6 +16,10 @@ pub data Reign {
 
 pub fn Reign.ruler_name(self) -> Str { @ruler?.title else "The Old Sun" }
 
+pub fn Reign.color(self) -> Literal { @ruler?.color else "#ffd36b" }
+
+pub fn Reign.figure_title(self) -> Text { "Fig. {@number + 1} · {@ruler_name()}" }
+
 pub type Chronicle { pub readonly past: List<Frozen<Reign>> = [], pub readonly current: Reign }
   // No reign is missing from the record.
   claim @current.number == @past.size

@@ -23,6 +23,7 @@ pub var forecast = Race(Machine()).forecast()
 pub var chosen = Planet.rime
 
 pub live setting = @orrery.race.machine.setting(@chosen)
+pub live past = @chronicle.past
 pub live poll = @orrery.race.gauges.poll()
 pub live seconds_to_bell = @orrery.race.ms_to_bell().ceil_div(1000)
 

@@ -35,7 +35,7 @@ pub view Sheet() {
 }
 
 view Ink() {
-  if session.chronicle.past.last() is some(last) {
+  if session.past.last() is some(last) {
     <Petals key={last.number} class="old-ink" flower={last.flower}/>
   }
   <Petals class="ink" flower={session.chronicle.current.flower}/>

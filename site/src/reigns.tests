@@ -1,0 +1,39 @@
+import test_tabs { css, role, wait }
+import ./reading { open_page }
+
+with test_tabs
+
+test "before the first bell there are no flowers, and nobody has been crowned" {
+  tab = open_page()
+  expect tab.texts(css(".ruler")) == ["The Old Sun"] and tab.count(css(".pressing")) == 0
+  expect tab.is_visible("0 of 6") and tab.count(css(".vacant")) == 1
+}
+
+test "each reign leaves its own flower, captioned with its victor's promise" {
+  set_time_limit(2m)
+  tab = open_page()
+  wait(54s)
+  drawn = tab.attribute(css(".ink [data-pen=rime]"), "points") else ""
+  wait(1s)
+  expect tab.texts(css(".gallery h3")) == ["Fig. 2 · Bombast", "Fig. 1 · The Old Sun"]
+  expect tab.texts(css(".gallery q")).first() == "I shall double the size of infinity."
+  expect tab.texts(css(".proclamation p"))
+    == ["Cinder", "Night shall be abolished by Tuesday.", "Elected with 2 votes, on a tie-break."]
+  expect tab.is_visible("2 of 6") and tab.count(css(".vacant")) == 0
+  expect tab.is_visible(role(:img, "Cinder has ruled"))
+    and tab.is_visible(role(:img, "Rime has yet to rule"))
+
+  // The new reign starts on clean paper, over the ghost of the last one.
+  expect tab.attribute(css(".ink [data-pen=rime]"), "points") == ""
+  tab.click("Enlarge Fig. 2 · Bombast")
+  kept = tab.attribute(css("dialog [data-pen=rime]"), "points") else ""
+  expect drawn.size > 5000 and kept.starts_with(drawn)
+  expect tab.attribute(css(".old-ink [data-pen=rime]"), "points") == kept
+
+  tab.click("Save as SVG")
+  file = tab.downloads()[0]
+  expect file.name == "election-for-the-sun-2.svg" and file.text().contains(kept)
+  expect file.text().contains("“I shall double the size of infinity.”")
+  tab.click("Close")
+  expect tab.count(css("dialog")) == 0
+}
