@@ -1,9 +1,9 @@
 import widgets/toasts
 import widgets/tooltips
+import ./clock { Clock }
 import ./gearbox { Gearbox }
 import ./hustings { Hustings }
 import ./reigns { Reigns }
-import ./session
 import ./sheet { Sheet }
 
 view Page() {
@@ -13,9 +13,8 @@ view Page() {
       <p class="muted">
         "The Sun is retiring. Planets vote for whoever keeps them company, and the winner becomes the center of everything."
       </p>
-      <p role="timer">"Bell in {session.seconds_to_bell} s"</p>
     </header>
-    <div class="stage"><Sheet/></div>
+    <div class="stage"><Clock/><Sheet/></div>
     <div class="desk"><Gearbox/><Hustings/></div>
     <Reigns/>
     <tooltips.Tooltips/>

@@ -13,6 +13,16 @@ const opening_ms = 25_000
 // A hidden tab gets no frames, so a long gap between two counts as a short one.
 const longest_frame_ms = 250
 
+const hurry_factor = 5
+
+pub type Pace = paused | steady | hurried
+
+pub var pace: Pace = if Window.matches_media("(prefers-reduced-motion: reduce)") {
+  :paused
+} else {
+  :steady
+}
+
 pub var orrery = Orrery(Machine())
 pub var chronicle = Chronicle()
 
@@ -30,12 +40,13 @@ pub live seconds_to_bell = @orrery.race.ms_to_bell().ceil_div(1000)
 task open_late { advance(opening_ms) }
 
 task keep_time {
-  run while not call_fixer.running
+  run while @pace != :paused and not call_fixer.running
 
   var last_frame = await next_frame_ms()
   loop {
     now = await next_frame_ms()
-    advance(min(now - last_frame, longest_frame_ms))
+    ms = min(now - last_frame, longest_frame_ms)
+    advance(if @pace == :hurried { min(ms * hurry_factor, @orrery.race.ms_to_bell()) } else { ms })
     last_frame = now
   }
 }
@@ -45,7 +56,18 @@ fn next_frame_ms() -> Int { (await Window.next_frame()).round().to_int_clamped()
 fn advance(ms: Int) {
   does_bell_strike = ms >= @orrery.race.ms_to_bell()
   @chronicle.follow(edit @orrery, ms)
-  if does_bell_strike { @forecast = @orrery.race.forecast() }
+  if does_bell_strike {
+    @forecast = @orrery.race.forecast()
+    @pace = :steady
+  }
+}
+
+pub fn toggle_pause() {
+  @pace = if @pace == :paused { :steady } else { :paused }
+}
+
+pub fn toggle_hurry() {
+  @pace = if @pace == :hurried { :steady } else { :hurried }
 }
 
 pub fn choose(planet: Planet) { @chosen = planet }
