@@ -36,6 +36,7 @@ body {
   scrollbar-color: var(--rule) transparent;
 }
 
+h1, h2, h3 { margin: 0; }
 h1 { font: 400 2.3rem / 1 var(--font-heading); }
 
 h2, .lettering {

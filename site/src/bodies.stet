@@ -29,11 +29,11 @@ pub view Badge(planet: Planet) {
 
 pub view Crown() {
   <g class="crown">
-    <circle class="guide" r="78"/>
-    <path class="guide" d={ticks(4, 78.0, 104.0)}/>
-    <path class="beams" d={ticks(12, 31.0, 60.0)} transform="rotate(15)"/>
-    <path class="rays" d={rays(12, 31.0, 78.0)}/>
-    <path class="beams" d={ticks(12, 31.0, 78.0)}/>
+    <circle class="guide" r="66"/>
+    <path class="guide" d={ticks(4, 66.0, 92.0)}/>
+    <path class="beams" d={ticks(12, 31.0, 54.0)} transform="rotate(15)"/>
+    <path class="rays" d={rays(12, 31.0, 66.0)}/>
+    <path class="beams" d={ticks(12, 31.0, 66.0)}/>
     <circle class="band" r="31"/>
     <circle r="26"/>
   </g>

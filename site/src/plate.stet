@@ -13,7 +13,9 @@ fn engraving(reign: Reign) -> Html {
   scale = 450.0 / max(reign.flower.radius_mm, 100.0)
   var lines = List<Html>()
   for pen in Planet.all {
-    lines.push("<polyline stroke='{pen.color}' points='{reign.flower.trail(pen).points}'/>")
+    lines.push(
+      "<polyline fill='{pen.color}' stroke='{pen.color}' points='{reign.flower.trail(pen).points}'/>"
+    )
   }
 
   """
@@ -22,7 +24,8 @@ fn engraving(reign: Reign) -> Html {
       <rect x="-520" y="-520" width="1040" height="1160" stroke="#a9c6ec"/>
       <circle r="480" stroke="#5f87bd"/>
       <path d="{ticks(120, 472.0, 480.0)}" stroke="#5f87bd"/>
-      <g transform="scale({scale})" stroke-width="{1.6 / scale}" stroke-linejoin="round">{lines}</g>
+      <g transform="scale({scale})" stroke-width="{1.6 / scale}" stroke-linejoin="round"
+        fill-rule="evenodd" fill-opacity="0.1">{lines}</g>
       <path d="{rays(12, 14.0, 34.0)}" stroke="#ffd36b"/>
       <circle r="10" fill="{reign.color()}"/>
       <g fill="#eaf3ff" text-anchor="middle" font-family="Palatino, Georgia, serif">

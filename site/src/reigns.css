@@ -3,9 +3,9 @@
 .proclamation, .honors, .reigns > h2 { display: grid; gap: 0.3rem; padding: 0.7rem 1rem; border-top: 1px solid var(--rule); }
 .ruler { font: 1.6rem / 1.1 var(--font-heading); color: var(--gold); }
 
-.medals { display: grid; grid-template-columns: repeat(6, minmax(0, 2.6rem)); justify-content: space-between; gap: 4px; }
+.medals { display: grid; grid-template-columns: repeat(6, minmax(0, 1fr)); gap: 4px; }
 .medals span { display: grid; aspect-ratio: 1; padding: 2px; border: 1px dashed var(--rule); border-radius: 50%; }
-.medals span :global(.portrait) { width: 100%; height: 100%; opacity: 0.4; }
+.medals span :global(.portrait) { width: 100%; height: auto; opacity: 0.4; }
 .medals .crowned { border: 1px solid var(--gold); box-shadow: 0 0 8px #ffd36b88; }
 .medals .crowned :global(.portrait) { opacity: 1; }
 
@@ -23,7 +23,7 @@
 }
 
 .gallery { flex: 1; min-height: 0; margin: 0; padding: 0 1rem; overflow-y: auto; list-style: none; text-align: center; }
-.gallery li { content-visibility: auto; contain-intrinsic-size: auto 16rem; margin: 0; padding: 0.25rem 0 1rem; }
+.gallery li { margin: 0; padding: 0.25rem 0 1rem; }
 .gallery button { display: block; width: min(100%, 22vh); height: auto; margin: 0 auto 0.3rem; padding: 0; border-color: transparent; border-radius: 50%; background: none; cursor: zoom-in; }
 .gallery q { display: block; font-size: 0.95rem; text-wrap: balance; }
 

@@ -74,7 +74,7 @@ view Pressing(reign: Reign) {
     role="img"
     aria-label="The flower of {reign.ruler_name()}"
   >
-    <Petals flower={reign.flower}/>
+    <Petals flower={reign.flower} is_washed={true}/>
     <circle r={@half / 40.0} fill={reign.color()}/>
   </svg>
 }
