@@ -1,3 +1,4 @@
+import extra/zoomable { Zoomable }
 import widgets/toasts
 import widgets/tooltips
 import ./clock { Clock }
@@ -14,7 +15,9 @@ view Page() {
         "The Sun is retiring. Planets vote for whoever keeps them company, and the winner becomes the center of everything."
       </p>
     </header>
-    <div class="stage"><Clock/><Sheet/></div>
+    <div class="stage">
+      <Clock/><Zoomable label="The sheet" most={4.0} fills={true}><Sheet/></Zoomable>
+    </div>
     <div class="desk"><Gearbox/><Hustings/></div>
     <Reigns/>
     <tooltips.Tooltips/>

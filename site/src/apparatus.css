@@ -9,4 +9,5 @@
 
 .train.chosen, .train.chosen > :last-child { fill: currentColor; fill-opacity: 0.12; stroke: currentColor; stroke-opacity: 0.8; }
 .arm.chosen { stroke: currentColor; stroke-width: 2; }
+.destination { stroke-dasharray: 4 3; }
 .course { fill: none; stroke-width: 1.6; stroke-dasharray: 7 7; opacity: 0.7; }

@@ -60,5 +60,9 @@ view Arm(planet: Planet) {
     <rect x="-42" y="-4" width={42.0 + @length * 0.55} height="8"/>
     <rect x={@length * 0.55} y="-6.5" width="6" height="13"/>
     <circle cx="-46" r="7"/>
+    if @length != F64(@arm.setting.length) {
+      <path class="course" d="M{@length} 0 H{@arm.setting.length}"/>
+      <circle class="destination" cx={@arm.setting.length} r={planet.radius}/>
+    }
   </g>
 }

@@ -14,3 +14,8 @@
   text-anchor: middle;
   text-transform: uppercase;
 }
+
+.candidate { cursor: grab; }
+.candidate:active { cursor: grabbing; }
+.handle { fill: transparent; }
+.candidate:hover .handle { fill: #ffffff18; }

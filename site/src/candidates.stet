@@ -1,9 +1,12 @@
 // The planets on the sheet, with their little gauges and the company that they're keeping.
+import page
 import ./bodies { Body }
 import ./drafting { line_between, moved_to }
+import ./geometry { to_mm }
 import ./goodwill { closeness }
 import ./planets { Planet }
 import ./session
+import ./sheet
 
 const tube_width = 7.0
 const tube_height = 25.0
@@ -33,11 +36,33 @@ view Candidate(planet: Planet) {
     data-planet={planet.name}
     style.color={planet.color}
     transform={moved_to(session.orrery.place(planet))}
+    on.pointerdown={seize(planet, event)}
+    on.pointermove={session.pull(event.id, mm_from_axle(event))}
+    on.pointerup={session.let_go(event.id)}
+    on.pointercancel={session.cancel_pull()}
   >
+    <circle class="handle" r="38"/>
     <Tubes voter={planet}/>
     <Body planet={planet}/>
     <text y={planet.radius + 19.0}>{planet.title}</text>
   </g>
+}
+
+fn seize(planet: Planet, event: PointerEvent) {
+  if event.button != 0 { return }
+
+  // Otherwise the same drag would also pan the sheet.
+  event.stop_propagation()
+  session.seize(planet, event.id, mm_from_axle(event))
+}
+
+fn mm_from_axle(event: PointerEvent) -> F64 {
+  box = page.rect(".drawing") else panic("the planets are always on the sheet")
+  mm_per_pixel = 2.0 * sheet.half_width / min(box.width, box.height)
+  axle = session.orrery.axle()
+  x = (event.client_x - box.x - box.width / 2.0) * mm_per_pixel
+  y = (event.client_y - box.y - box.height / 2.0) * mm_per_pixel
+  (x - to_mm(axle.x)).hypot(y - to_mm(axle.y))
 }
 
 // A voter carries a tube for each of its rivals, with a bead over the one that has its vote.

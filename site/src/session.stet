@@ -2,6 +2,7 @@
 import widgets/toasts
 import ./chronicle { Chronicle }
 import ./fixer { Progress, Search, Tweak }
+import ./grip { Grip }
 import ./machine { Gear, Length, Machine, Setting }
 import ./orrery { Orrery }
 import ./planets { Planet }
@@ -32,6 +33,8 @@ pub var forecast = Race(Machine()).forecast()
 // The planet whose arm the controls work on.
 pub var chosen = Planet.rime
 
+var grip: Grip? = none
+
 pub live setting = @orrery.race.machine.setting(@chosen)
 pub live past = @chronicle.past
 pub live poll = @orrery.race.gauges.poll()
@@ -40,7 +43,7 @@ pub live seconds_to_bell = @orrery.race.ms_to_bell().ceil_div(1000)
 task open_late { advance(opening_ms) }
 
 task keep_time {
-  run while @pace != :paused and not call_fixer.running
+  run while @pace != :paused and @grip is none and not call_fixer.running
 
   var last_frame = await next_frame_ms()
   loop {
@@ -73,13 +76,16 @@ pub fn toggle_hurry() {
 pub fn choose(planet: Planet) { @chosen = planet }
 
 pub fn adjust(planet: Planet, to: Setting) {
+  if to == @orrery.race.machine.setting(planet) { return }
   @orrery.adjust(planet, to)
   @forecast = @orrery.race.forecast()
 }
 
 pub fn swap_gear(gear: Gear) { adjust(@chosen, Setting { ..@setting, gear }) }
 
-pub fn stretch_arm(length: Length) { adjust(@chosen, Setting { ..@setting, length }) }
+pub fn stretch_arm(planet: Planet, length: Length) {
+  adjust(planet, Setting { ..@orrery.race.machine.setting(planet), length })
+}
 
 pub fn reverse_wheel() {
   adjust(@chosen, Setting { ..@setting, is_reversed: not @setting.is_reversed })
@@ -109,5 +115,34 @@ fn carry_out(plan: [Tweak], favorite: Planet) {
   } else {
     report = plan.map(tweak => tweak.sentence()).join(" ")
     toasts.show("Nobody saw a thing. {report}", duration: 8s)
+  }
+}
+
+// A hand on a planet stops the clockwork, or the planet would be carried out from under it.
+pub fn seize(planet: Planet, pointer: Int, radius_mm: F64) {
+  if @grip is not none { return }
+  choose(planet)
+  @grip = Grip { planet, pointer, length: @setting.length, radius_mm }
+}
+
+pub fn pull(pointer: Int, radius_mm: F64) {
+  held = @grip else return
+  if held.pointer == pointer { stretch_arm(held.planet, held.length_at(radius_mm)) }
+}
+
+pub fn let_go(pointer: Int) {
+  if @grip?.pointer == pointer { @grip = none }
+}
+
+// A drag that's interrupted leaves the arm as it was.
+pub fn cancel_pull() {
+  if @grip.take() is some(held) { stretch_arm(held.planet, held.length) }
+}
+
+// A button that's released in another window may never be reported.
+task let_go_on_blur {
+  loop {
+    await Window.wait_for(["blur"])
+    cancel_pull()
   }
 }

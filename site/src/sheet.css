@@ -1,4 +1,4 @@
-.drawing { display: block; width: 100%; height: 100%; overflow: visible; user-select: none; }
+.drawing { display: block; width: 100%; height: 100%; overflow: visible; user-select: none; touch-action: none; }
 .ink { stroke-width: 1.5; stroke-opacity: 0.75; }
 .old-ink { stroke-width: 1.5; stroke-opacity: 0.1; animation: drying 5s ease-in; }
 

@@ -9,7 +9,7 @@ import ./planets { Planet }
 import ./session
 
 // There's room for two of the longest arms end to end, so the scale never has to change.
-const half_width = 545.0
+pub const half_width = 545.0
 
 pub view Sheet() {
   <svg

@@ -1,0 +1,43 @@
+import test_tabs { BrowserTab, css, open_blank_tab, role, wait }
+import ./reading { gap, on_sheet, open_page }
+
+with test_tabs
+
+// The point along Bombast's arm, as the page opens, that's so far from the axle.
+fn along_bombast(mm: F64) -> (F64, F64) { (-104.56 * mm / 180.0, -146.52 * mm / 180.0) }
+
+fn point_along_bombast(tab: BrowserTab, mm: F64) {
+  (x, y) = along_bombast(mm)
+  tab.point_at(css(".drawing"), x, y)
+}
+
+test "dragging a planet stops the clock and stretches its arm, at any zoom" {
+  set_time_limit(2m)
+  tab = open_page()
+  if each(false, true) { tab.click("Zoom in") }
+  point_along_bombast(tab, 180.0)
+  tab.pointer_down()
+  expect tab.texts(css("[role=tab][aria-selected=true], #length")) == ["Bombast", "180 mm"]
+  point_along_bombast(tab, 230.0)
+  wait(20s)
+  expect tab.texts(css("[role=timer], #length")) == ["Bell in 15 s", "230 mm"]
+  tab.pointer_up()
+  point_along_bombast(tab, 100.0)
+  wait(2s)
+  expect gap(tab, "#axle", on_sheet("bombast")).is_near(230.0, 0.02)
+}
+
+test "a touch that's interrupted puts the arm back and frees the clock" {
+  set_time_limit(2m)
+  tab = open_blank_tab()
+  tab.add_touch_screen()
+  tab.set_frame_rate(4)
+  tab.visit("/")
+  (from, to) = (along_bombast(180.0), along_bombast(120.0))
+  tab.finger_down(css(".drawing"), from.0, from.1)
+  tab.finger_move(css(".drawing"), to.0, to.1)
+  expect tab.texts(css("#length")) == ["120 mm"]
+  tab.cancel_touch()
+  wait(2.5s)
+  expect tab.texts(css("[role=timer], #length")) == ["Bell in 13 s", "180 mm"]
+}
