@@ -4,11 +4,13 @@ import widgets/tooltips
 import ./clock { Clock }
 import ./gearbox { Gearbox }
 import ./hustings { Hustings }
+import ./keys
 import ./reigns { Reigns }
 import ./sheet { Sheet }
+import ./title_block { TitleBlock }
 
 view Page() {
-  <main class="dark">
+  <main class="dark" on.keydown={keys.press(event)}>
     <header>
       <h1>"Election " <i>"for the"</i> " Sun"</h1>
       <p class="muted">
@@ -18,7 +20,7 @@ view Page() {
     <div class="stage">
       <Clock/><Zoomable label="The sheet" most={4.0} fills={true}><Sheet/></Zoomable>
     </div>
-    <div class="desk"><Gearbox/><Hustings/></div>
+    <div class="desk"><Gearbox/><Hustings/><TitleBlock/></div>
     <Reigns/>
     <tooltips.Tooltips/>
     <toasts.ToastList/>

@@ -81,6 +81,10 @@ pub fn adjust(planet: Planet, to: Setting) {
   @forecast = @orrery.race.forecast()
 }
 
+pub fn unrig() {
+  for planet in Planet.all { adjust(planet, Machine().setting(planet)) }
+}
+
 pub fn swap_gear(gear: Gear) { adjust(@chosen, Setting { ..@setting, gear }) }
 
 pub fn stretch_arm(planet: Planet, length: Length) {

@@ -1,0 +1,30 @@
+import widgets/shortcuts { Command }
+import ./machine { gears }
+import ./planets { Planet, planet_count }
+import ./session
+
+pub type Order = pause | hurry | next_planet | next_gear | reverse_wheel | call_fixer
+
+pub const commands: List<Command<Order>> = [
+  Command { id: :pause, label: "Pause or run", keys: "p" },
+  Command { id: :hurry, label: "Hurry to the bell", keys: "h" },
+  Command { id: :next_planet, label: "Next planet", keys: "n" },
+  Command { id: :next_gear, label: "Next gear", keys: "g" },
+  Command { id: :reverse_wheel, label: "Reverse the wheel", keys: "r" },
+  Command { id: :call_fixer, label: "Call the fixer", keys: "f" },
+]
+
+var listener = shortcuts.Listener()
+
+pub fn press(event: KeyEvent) {
+  order = @listener.press(event, commands) else return
+  match order {
+    :pause => session.toggle_pause()
+    :hurry => session.toggle_hurry()
+    :next_planet => session.choose(Planet.all[(Int(session.chosen) + 1) % planet_count])
+    :next_gear =>
+      session.swap_gear(gears.first_where(gear => gear > session.setting.gear) else gears[0])
+    :reverse_wheel => session.reverse_wheel()
+    :call_fixer => session.call_fixer()
+  }
+}

@@ -1,0 +1,43 @@
+import test_tabs { css, role, wait }
+import ./reading { on_sheet, open_page, transform_of }
+
+with test_tabs
+
+test "unrigging restores every arm's setting, and moves no planet" {
+  tab = open_page()
+  tab.type("Arm", "85")
+  tab.click(role(:tab, "Moss"))
+  tab.click("Reverse")
+  wait(3s)
+  place = transform_of(tab, on_sheet("rime"))
+  tab.click("Unrig")
+  expect tab.is_visible("Clockwise") and transform_of(tab, on_sheet("rime")) == place
+  tab.click(role(:tab, "Rime"))
+  expect tab.is_visible("250 mm")
+}
+
+test "the keys that the rules list work the machine" {
+  tab = open_page()
+  tab.click("Rules")
+  expect tab.is_visible("Next gear")
+  tab.press("escape")
+  for key in ["n", "n", "g", "r", "p"] { tab.press(key) }
+  expect tab.texts(css("[aria-selected=true], .tray [aria-pressed=true], #direction"))
+    == ["Vesper", "8", "Counterclockwise"]
+  expect tab.is_visible("Run")
+  tab.press("f")
+  wait(5s)
+  tab.press("h")
+  wait(4s)
+  expect tab.texts(css(".ruler")) == ["Vesper"]
+}
+
+test "an election goes ahead with the sound on" {
+  set_time_limit(2m)
+  tab = open_page()
+  tab.click("Sound")
+  tab.click("Hurry")
+  wait(4s)
+  expect tab.attribute("Sound", "aria-pressed") == "true"
+    and tab.texts(css(".ruler")) == ["Bombast"]
+}
