@@ -61,3 +61,7 @@ button {
 button:enabled:hover { border-color: var(--ink); }
 
 dialog { border: 1px solid var(--faded); background: var(--deep); color: var(--ink); }
+
+@media (min-width: 1700px) and (min-height: 950px) {
+  :root { font-size: 112.5%; }
+}

@@ -1,9 +1,10 @@
 main {
+  --desk-width: clamp(23rem, 25vw, 27rem);
   display: grid;
   grid-template:
     "title stage desk" auto
     "reigns stage desk" minmax(0, 1fr)
-    / clamp(14rem, 18vw, 21rem) minmax(0, 1fr) clamp(22rem, 25vw, 27rem);
+    / clamp(14rem, 19vw, 21rem) minmax(0, 1fr) var(--desk-width);
   height: calc(100dvh - 20px);
   margin: 10px;
   background: none;
@@ -13,7 +14,44 @@ main {
 }
 
 header { grid-area: title; display: grid; gap: 0.6rem; padding: 1rem; border-right: 1px solid var(--rule); }
+h1 span { white-space: nowrap; }
 header p { margin: 0; }
 .stage { grid-area: stage; position: relative; min-height: 0; overflow: hidden; }
-.desk { grid-area: desk; overflow-y: auto; border-left: 1px solid var(--rule); }
-.desk > :global(section) { display: grid; gap: 0.55rem; padding: 0.75rem 1rem; border-bottom: 1px solid var(--rule); }
+.desk { grid-area: desk; display: grid; grid-template-columns: 100%; overflow-y: auto; border-left: 1px solid var(--rule); }
+.desk > :global(section) { display: grid; align-content: space-evenly; gap: 0.55rem; padding: 0.75rem 1rem; border-bottom: 1px solid var(--rule); }
+.desk > :global(section:last-of-type) { border-bottom: 0; }
+
+/* The fixer's report goes beside the desk, where it can't hide the votes. */
+@media (min-width: 1101px) {
+  main :global(.toasts) { --toasts-inset: auto calc(var(--desk-width) + 1.4rem) 4rem auto; }
+}
+
+/* With less room, everything else scrolls past the sheet, which stays in view. */
+@media (max-width: 1100px) {
+  main {
+    grid-template: "stage title" "stage desk" "stage reigns" / minmax(0, 1fr) var(--desk-width);
+    height: auto;
+  }
+
+  .stage { position: sticky; top: 10px; height: calc(100dvh - 22px); }
+  header, main > :global(section.reigns) { border-right: 0; border-left: 1px solid var(--rule); }
+  .desk { border-top: 1px solid var(--rule); }
+}
+
+@media (max-width: 600px), (max-width: 1100px) and (orientation: portrait) {
+  main { display: block; margin: 0; border: 0; outline: 0; }
+  header { gap: 0.3rem; padding-block: 0.7rem; }
+  h1 { font-size: 1.8rem; }
+  header, .desk, main > :global(section.reigns) { border: 0; }
+
+  .stage {
+    top: 0;
+    z-index: 5;
+    height: min(100vw, 52svh);
+    border-block: 1px solid var(--rule);
+    background: var(--paper);
+  }
+
+  /* The zoom buttons that do nothing would cover the caption. */
+  .stage :global(button:is(:disabled, [aria-disabled=true])) { display: none; }
+}

@@ -12,7 +12,7 @@ import ./title_block { TitleBlock }
 view Page() {
   <main class="dark" on.keydown={keys.press(event)}>
     <header>
-      <h1>"Election " <i>"for the"</i> " Sun"</h1>
+      <h1>"Election " <span><i>"for the"</i> " Sun"</span></h1>
       <p class="muted">
         "The Sun is retiring. Planets vote for whoever keeps them company, and the winner becomes the center of everything."
       </p>

@@ -53,3 +53,20 @@ test "each arm reaches from the old axle to its planet" {
     expect place[1].is_near(axle[1] + length * angle.sin(), 0.1)
   }
 }
+
+test "the page fits a phone, a tablet and a laptop, and the sheet stays in view" {
+  set_time_limit(2m)
+  tab = open_page()
+  for (width, height) in [(360, 740), (820, 1180), (844, 390), (1280, 720)] {
+    tab.resize(width, height)
+    tab.click("Unrig")
+    stage = tab.bounding_box(css(".stage"))
+    expect not tab.overflows_horizontally(css("html"))
+    expect stage.y >= 0.0 and stage.y + stage.height <= F64(height)
+  }
+}
+
+test "nothing that's pressed in any order breaks the page" {
+  set_time_limit(5m)
+  open_page().run_random_steps(40)
+}

@@ -4,3 +4,10 @@
 .clock button { min-width: 5.4rem; pointer-events: auto; }
 .imminent { color: var(--gold); }
 .clock .waiting, .clock [aria-pressed=true] { border-color: var(--gold); background: var(--gold); color: var(--deep); }
+
+/* A small sheet only has room for these in its corners. */
+@media (max-width: 800px) {
+  .clock { inset: 0.4rem 0.4rem auto 0.6rem; display: grid; grid-template-columns: 1fr auto; gap: 0.25rem; }
+  .clock p { grid-row: span 2; font-size: 1.6rem; }
+  .clock button { min-width: 0; min-height: 0; height: 1.9rem; gap: 0.2rem; padding: 0 0.4rem; font-size: 0.75rem; }
+}

@@ -13,7 +13,7 @@
   text-align: center;
 }
 
-.hustings th[scope=col] { padding: 0 0 3px; font: 0.66rem var(--font-sans); color: var(--faded); vertical-align: bottom; }
+.hustings th[scope=col] { padding: 0 0 3px; font: 0.63rem var(--font-sans); color: var(--faded); vertical-align: bottom; }
 .hustings th :global(.portrait) { display: block; margin: auto; font-size: 0.9rem; }
 .hustings th:first-child { width: 3.9rem; padding-inline: 0; font: 0.8rem var(--font-sans); text-align: left; }
 

@@ -5,3 +5,7 @@
 @keyframes drying {
   from { stroke-opacity: 0.75; }
 }
+
+@media (max-width: 600px), (max-height: 500px) {
+  .ink { stroke-width: 2.6; }
+}
