@@ -12,6 +12,12 @@ const tube_width = 7.0
 const tube_height = 25.0
 
 pub view Candidates() {
+  // The gauges go underneath, so that they never hide a passing planet.
+  for voter in Planet.all {
+    <g data-tubes={voter.name} transform={moved_to(session.orrery.place(voter))}>
+      <Tubes voter={voter}/>
+    </g>
+  }
   for i, planet in Planet.all key i {
     for other in Planet.all[..i] { <Handshake first={other} second={planet}/> }
   }
@@ -71,7 +77,7 @@ view Tubes(voter: Planet) {
   live width = tube_width * F64(@rivals.size)
   live vote = session.poll.vote(voter)
 
-  <g class="tubes" transform="translate({-@width / 2.0} {-voter.radius - 8.0}) scale(1 -1)">
+  <g transform="translate({-@width / 2.0} {-voter.radius - 8.0}) scale(1 -1)">
     <path
       class="rack"
       d="M-2 -2 V{tube_height + 1.0} H{@width + 2.0} V-2 Z M{@width / 2.0} -2 v-6"

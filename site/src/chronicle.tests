@@ -12,6 +12,7 @@ test "a reign that's left alone closes its flower, in which the ruler draws noth
   for pen in Planet.all.filter(planet => planet != :bombast) {
     points = reign.flower.trail(pen).points.words().list()
     expect points.size == 741 and points.first() == points.last()
+    expect reign.flower.trail(pen).is_closed()
   }
 
   // Rime's arm and Bombast's come to 430 mm when they point opposite ways.

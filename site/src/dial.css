@@ -4,7 +4,7 @@
 .hand { fill: var(--gold); stroke: none; }
 text { stroke: none; text-anchor: middle; }
 .numeral { fill: var(--rule); font: 15px var(--font-lettering); }
-.caption { fill: var(--gold); font: italic 31px var(--font-heading); letter-spacing: 0.05em; animation: inking 2s; }
+.caption { fill: var(--gold); stroke: var(--paper); stroke-width: 6; stroke-linejoin: round; paint-order: stroke; font: italic 31px var(--font-heading); letter-spacing: 0.05em; animation: inking 2s; }
 .bell { fill: var(--deep); stroke: var(--gold); stroke-width: 2.2; stroke-linejoin: round; }
 .peal { stroke: var(--gold); stroke-width: 0.4; opacity: 0; }
 

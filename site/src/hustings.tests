@@ -28,12 +28,13 @@ fn recount(tab: BrowserTab) -> Planet {
 }
 
 fn check_marks(tab: BrowserTab, voter: Planet, row: [Int], choice: Planet?) {
+  expect gap(tab, "[data-tubes={voter.name}]", on_sheet(voter.name)) == 0.0
   for rival in Planet.all.filter(planet => planet != voter) {
-    tube = "{on_sheet(voter.name)} rect[data-for={rival.name}]"
+    tube = "[data-tubes={voter.name}] rect[data-for={rival.name}]"
     expect number_in(tab, tube, "height") == F64(row[Int(rival)]) / 4.0
   }
 
-  for mark in ["[data-voter={voter.name}] .vote", "{on_sheet(voter.name)} .tubes circle"] {
+  for mark in ["[data-voter={voter.name}] .vote", "[data-tubes={voter.name}] circle"] {
     if choice is some(planet) {
       expect tab.attribute(css(mark), "data-for") == planet.name
     } else {

@@ -9,7 +9,7 @@ pub view Petals(flower: Flower, is_washed: Bool = false, ...g) {
         data-pen={pen.name}
         points={flower.trail(pen).points}
         stroke={pen.color}
-        fill={if is_washed { pen.color } else { "none" }}
+        fill={if is_washed and flower.trail(pen).is_closed() { pen.color } else { "none" }}
       />
     }
   </g>

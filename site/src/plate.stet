@@ -13,9 +13,9 @@ fn engraving(reign: Reign) -> Html {
   scale = 450.0 / max(reign.flower.radius_mm, 100.0)
   var lines = List<Html>()
   for pen in Planet.all {
-    lines.push(
-      "<polyline fill='{pen.color}' stroke='{pen.color}' points='{reign.flower.trail(pen).points}'/>"
-    )
+    trail = reign.flower.trail(pen)
+    wash = if trail.is_closed() { pen.color } else { "none" }
+    lines.push("<polyline fill='{wash}' stroke='{pen.color}' points='{trail.points}'/>")
   }
 
   """

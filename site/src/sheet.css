@@ -1,9 +1,9 @@
 .drawing { display: block; width: 100%; height: 100%; overflow: visible; user-select: none; touch-action: none; }
-.ink { stroke-width: 1.5; stroke-opacity: 0.75; }
+.ink { stroke-width: 1.8; stroke-opacity: 0.85; }
 .old-ink { stroke-width: 1.5; stroke-opacity: 0.1; animation: drying 5s ease-in; }
 
 @keyframes drying {
-  from { stroke-opacity: 0.75; }
+  from { stroke-opacity: 0.85; }
 }
 
 @media (max-width: 600px), (max-height: 500px) {

@@ -18,8 +18,8 @@ pub view Sheet() {
     role="img"
     aria-label="A clockwork model of the planets, turning about {session.chronicle.current.ruler_name()}"
   >
-    <Dial/>
     <g id="apparatus" transform={moved_to(session.orrery.axle())}><Apparatus/></g>
+    <Dial/>
     <Ink/>
     <g id="axle" transform={moved_to(session.orrery.axle())}>
       if session.orrery.ruler is none { <Crown/> }
