@@ -27,7 +27,7 @@ test "a planet that's returned to office makes a new promise" {
   chronicle = chronicle_after(240)
   expect chronicle.past[1].promise == "I shall double the size of infinity."
   expect chronicle.current.promise == "More gravity for all, and the comets will pay for it."
-  expect Planet.all.map(planet => chronicle.terms_won(planet)) == [1, 2, 0, 2, 1, 0]
+  expect Planet.all.map(planet => chronicle.terms_won(planet)) == [0, 2, 0, 2, 2, 0]
 }
 
 test "the margin says when it took a tie-break, or nobody voted" {

@@ -21,7 +21,7 @@ test "hurrying lasts just until the bell" {
   tab.click("Hurry")
   wait(2s)
   expect tab.texts(role(:timer)) == ["Bell in 5 s"]
-  wait(1s)
+  wait(1.25s)
   expect transform_of(tab, ".hand") == [0.0] and tab.texts(css(".ruler")) == ["Bombast"]
   wait(2s)
   expect tab.texts(role(:timer)) == ["Bell in 38 s"] and transform_of(tab, ".hand") == [18.0]

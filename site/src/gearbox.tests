@@ -58,18 +58,18 @@ test "the forecast follows the tinkering, and comes true" {
   expect tab.texts(css(".forecast p"))
     == ["Bombast wins with 2 votes.", "Rime gets 0 votes. Can you fix that?"]
 
-  // A separate model found that Rime wins with an arm of 70 to 100 mm.
+  // A separate model found that Rime wins with an arm of 65 to 110 mm.
   tab.type("Arm", "85")
   expect tab.texts(css(".forecast b")) == ["Rime"]
     and tab.is_visible("Now hands off until the bell.")
-  wait(18s)
+  wait(18.25s)
   expect transform_of(tab, on_sheet("rime")) == [0.0, 0.0]
 }
 
 test "after the bell, the forecast is for the next election" {
   tab = open_page()
-  wait(15s)
-  expect tab.texts(css(".forecast b")) == ["Cinder"]
+  wait(15.25s)
+  expect tab.texts(css(".forecast b")) == ["Duchess"]
 }
 
 test "the fixer says what it changed, and its planet wins" {
@@ -98,7 +98,7 @@ test "tinkering sends a busy fixer away, and the clock goes on" {
   tab = open_page()
 
   // Early in a term, the rehearsals are too long to be done in one go.
-  wait(15s)
+  wait(15.25s)
   tab.click("Call the fixer for Rime")
   expect tab.is_visible("The fixer has stopped the clock…")
   tab.click("Reverse")

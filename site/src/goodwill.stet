@@ -68,6 +68,10 @@ pub fn Gauges.canvass(edit self, places: [Point]) {
 }
 
 pub fn Gauges.poll(self) -> Poll {
+  claim every voter, row in @levels {
+    every other, level in row { result.readings[voter][other] == level * 100 / full }
+  }
+
   var readings: [[Reading; planet_count]; planet_count] = [[0; planet_count]; planet_count]
   for voter, row in @levels {
     for other, level in row { readings[voter][other] = level / drops_per_point }

@@ -47,7 +47,10 @@ test "the votes follow the gauges that are shown, which the bell then empties" {
   tab = open_page()
   expect tab.count(css(".gauge")) == 30 and tab.count(css("[data-voter=moss] [data-for=moss]")) == 0
   _ = recount(tab)
-  wait(14.75s)
+  wait(15s)
+
+  // This frame is the last beat before the bell.
+  expect transform_of(tab, ".hand") == [359.55]
   leader = recount(tab)
   wait(250ms)
   expect tab.texts(css(".gauge, .votes td, .sums td")) == List.filled(42, "0")

@@ -60,7 +60,16 @@ pub proof fn office_keeps_distances(orrery: Orrery, a: Planet, b: Planet) {
 pub fn Orrery.run(edit self, ms: Int) -> Poll? {
   require 0 < ms <= @race.ms_to_beat()
   claim (result is not none) == (ms == old @race.ms_to_bell())
-  claim if result is some(poll) { @ruler == some(poll.winner()) } else { @ruler == old @ruler }
+  claim if result is some(poll) {
+    poll == (old @race).gauges.poll() and @ruler == some(poll.winner())
+  } else {
+    @ruler == old @ruler
+  }
+
+  claim every planet: Planet {
+    @race.machine.arm(planet) == (old @race).machine.arm(planet).after(ms)
+  }
+
   claim if result is not none { @race.gauges.is_empty() }
 
   // At the stroke itself the old ruler is still in the middle, so the picture doesn't jump either.

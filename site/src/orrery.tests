@@ -10,7 +10,10 @@ fn run_to_bell(edit orrery: Orrery, step_ms: Int = 50) -> Poll {
 test "left alone, the office changes hands among everyone but Rime" {
   var orrery = Orrery(Machine())
   winners = List.filled_by(8, _ => run_to_bell(edit orrery).winner())
-  expect winners == [:bombast, :cinder, :vesper, :duchess, :vesper, :bombast, :cinder, :moss]
+  expect winners == [:bombast, :duchess, :vesper, :duchess, :vesper, :bombast, :cinder, :moss]
+
+  // After 37 terms, every arm is back where it began.
+  for _ in 8..37 { expect run_to_bell(edit orrery).winner() != :rime }
 }
 
 test "the forecast comes true at any frame rate" (planet: Planet, setting: Setting, frame: u8) {

@@ -25,23 +25,32 @@ pub fn Race.ms_to_beat(self) -> Int { beat_ms - @elapsed_ms % beat_ms }
 
 pub fn Race.ms_to_bell(self) -> Int { term_ms - @elapsed_ms }
 
+// The longest that a frame may be. One frame has to show the readings that decide the election, and
+// another the emptied gauges, however slow the screen or hurried the machine.
+pub fn Race.ms_to_next_showing(self) -> Int {
+  if @ms_to_bell() > beat_ms { @ms_to_bell() - beat_ms } else { @ms_to_bell() }
+}
+
 // Runs no further than the next beat. If the bell strikes, this returns what the gauges read just
 // before they were emptied.
 pub fn Race.run(edit self, ms: Int) -> Poll? {
   require 0 < ms <= @ms_to_beat()
   claim (result is not none) == (ms == old @ms_to_bell())
   claim (result is not none) == (@elapsed_ms == 0)
+  claim if result is some(poll) { poll == (old @gauges).poll() }
 
   // The arms move in just the same way whether or not there's an election.
   claim every planet: Planet { @machine.arm(planet) == (old @machine).arm(planet).after(ms) }
 
   @machine.run(ms)
   @elapsed_ms += ms
-  if @elapsed_ms % beat_ms == 0 { @gauges.canvass(@machine.arms.map(arm => arm.tip())) }
-  if @elapsed_ms < term_ms { return none }
+  if @elapsed_ms == term_ms {
+    @elapsed_ms = 0
+    return replace(edit @gauges, Gauges()).poll()
+  }
 
-  @elapsed_ms = 0
-  replace(edit @gauges, Gauges()).poll()
+  if @elapsed_ms % beat_ms == 0 { @gauges.canvass(@machine.arms.map(arm => arm.tip())) }
+  none
 }
 
 pub fn Race.adjust(edit self, planet: Planet, setting: Setting) {

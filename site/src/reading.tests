@@ -1,7 +1,8 @@
 // Helpers with which the page tests open the page and read its drawing.
 import test_tabs { BrowserTab, css, open_blank_tab, wait }
 
-// Four frames a second are enough to keep the machine in step with the clock.
+// Four frames a second are enough to keep the machine in step with the clock. Each bell takes
+// one frame more, which shows the final readings.
 pub fn open_page() -> BrowserTab {
   tab = open_blank_tab()
   tab.set_frame_rate(4)

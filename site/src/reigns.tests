@@ -14,13 +14,16 @@ test "each reign leaves its own flower, captioned with its victor's promise" {
   tab = open_page()
   wait(54s)
   drawn = tab.attribute(css(".ink [data-pen=rime]"), "points") else ""
-  wait(1s)
+  wait(1.5s)
   expect tab.texts(css(".gallery h3")) == ["Fig. 2 · Bombast", "Fig. 1 · The Old Sun"]
   expect tab.texts(css(".gallery q")).first() == "I shall double the size of infinity."
-  expect tab.texts(css(".proclamation p"))
-    == ["Cinder", "Night shall be abolished by Tuesday.", "Elected with 2 votes, on a tie-break."]
+  expect tab.texts(css(".proclamation p")) == [
+    "Duchess",
+    "A ring for every world, however common.",
+    "Elected with 2 votes, on a tie-break.",
+  ]
   expect tab.is_visible("2 of 6") and tab.count(css(".vacant")) == 0
-  expect tab.is_visible(role(:img, "Cinder has ruled"))
+  expect tab.is_visible(role(:img, "Duchess has ruled"))
     and tab.is_visible(role(:img, "Rime has yet to rule"))
 
   // The new reign starts on clean paper, over the ghost of the last one.

@@ -49,7 +49,8 @@ task keep_time {
   loop {
     now = await next_frame_ms()
     ms = min(now - last_frame, longest_frame_ms)
-    advance(if @pace == :hurried { min(ms * hurry_factor, @orrery.race.ms_to_bell()) } else { ms })
+    speed = if @pace == :hurried { hurry_factor } else { 1 }
+    advance(min(ms * speed, @orrery.race.ms_to_next_showing()))
     last_frame = now
   }
 }
