@@ -48,7 +48,6 @@ view Candidate(planet: Planet) {
     on.pointercancel={session.cancel_pull()}
   >
     <circle class="handle" r="38"/>
-    <Tubes voter={planet}/>
     <Body planet={planet}/>
     <text y={planet.radius + 19.0}>{planet.title}</text>
   </g>

@@ -1,5 +1,5 @@
 import test_tabs { BrowserTab, css, open_blank_tab, role, wait }
-import ./reading { gap, on_sheet, open_page }
+import ./reading { gap, on_sheet, open_page, transform_of }
 
 with test_tabs
 
@@ -36,6 +36,12 @@ test "a touch that's interrupted puts the arm back and frees the clock" {
   (from, to) = (along_bombast(180.0), along_bombast(120.0))
   tab.finger_down(css(".drawing"), from.0, from.1)
   tab.finger_move(css(".drawing"), to.0, to.1)
+
+  // A second finger, on Duchess, doesn't take over.
+  duchess = transform_of(tab, on_sheet("duchess"))
+  tab.finger_down(css(".drawing"), duchess[0], duchess[1], finger: 2)
+  tab.finger_move(css(".drawing"), duchess[0] + 30.0, duchess[1], finger: 2)
+  tab.finger_up(finger: 2)
   expect tab.texts(css("#length")) == ["120 mm"]
   tab.cancel_touch()
   wait(2.5s)

@@ -1,5 +1,5 @@
 // What the pens leave on the paper during one reign.
-import ./geometry { Point, squared_distance, to_mm }
+import ./geometry { Point, to_mm }
 import ./planets { Planet, planet_count }
 
 // One pen's line. It's kept as an SVG polyline's points, since it's drawn far more often than it

@@ -46,6 +46,7 @@ fn check_marks(tab: BrowserTab, voter: Planet, row: [Int], choice: Planet?) {
 test "the votes follow the gauges that are shown, which the bell then empties" {
   tab = open_page()
   expect tab.count(css(".gauge")) == 30 and tab.count(css("[data-voter=moss] [data-for=moss]")) == 0
+  expect tab.count(css(".rack")) == 6
   _ = recount(tab)
   wait(15s)
 

@@ -1,5 +1,5 @@
 // Helpers with which the page tests open the page and read its drawing.
-import test_tabs { BrowserTab, css, open_blank_tab, wait }
+import test_tabs { BrowserTab, css, open_blank_tab }
 
 // Four frames a second are enough to keep the machine in step with the clock. Each bell takes
 // one frame more, which shows the final readings.

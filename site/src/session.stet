@@ -1,7 +1,7 @@
 // The page's state, and the clock that drives it.
 import widgets/toasts
 import ./chronicle { Chronicle }
-import ./fixer { Progress, Search, Tweak }
+import ./fixer { Search, Tweak }
 import ./grip { Grip }
 import ./machine { Gear, Length, Machine, Setting }
 import ./orrery { Orrery }
