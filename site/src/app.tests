@@ -70,3 +70,19 @@ test "nothing that's pressed in any order breaks the page" {
   set_time_limit(5m)
   open_page().run_random_steps(40)
 }
+
+test "the dial's hand points at the seconds that are left" {
+  tab = open_page()
+  expect tab.attribute(css(".numeral", text: "15"), "transform") == "rotate(225.00)"
+  expect transform_of(tab, ".hand") == [225.0]
+}
+
+// Their arms of 75 and 215 mm turn together, 54° apart.
+test "Cinder and Duchess keep their distance all through an election and its procession" {
+  tab = open_page()
+  wait(14s)
+  for _ in 0..20 {
+    wait(250ms)
+    expect gap(tab, on_sheet("cinder"), on_sheet("duchess")).is_near(181.37, 0.03)
+  }
+}

@@ -47,3 +47,16 @@ test "a touch that's interrupted puts the arm back and frees the clock" {
   wait(2.5s)
   expect tab.texts(css("[role=timer], #length")) == ["Bell in 13 s", "180 mm"]
 }
+
+test "once a planet rules, a drag is measured from where the axle has swung to" {
+  set_time_limit(2m)
+  tab = open_page()
+  tab.click("Hurry")
+  wait(7s)
+  axle = transform_of(tab, "#axle")
+  tab.point_at(css(".drawing"), 0.0, 0.0)
+  tab.pointer_down()
+  tab.point_at(css(".drawing"), axle[0] / 2.0, axle[1] / 2.0)
+  tab.pointer_up()
+  expect tab.texts(css("[role=tab][aria-selected=true], #length")) == ["Bombast", "90 mm"]
+}

@@ -1,5 +1,5 @@
 import test_tabs { BrowserTab, css, role, wait }
-import ./reading { gap, on_sheet, open_page, transform_of }
+import ./reading { gap, number_in, on_sheet, open_page, transform_of }
 
 with test_tabs
 
@@ -36,6 +36,8 @@ test "reversing a wheel twice sends it the way that it was going" {
 test "an arm slides to its new length without a jump" {
   tab = open_page()
   tab.type("Arm", "100")
+  expect number_in(tab, "circle.course", "r") == 100.0
+    and number_in(tab, ".destination", "cx") == 100.0
   for expected in [250.0, 170.0, 100.0, 100.0] {
     expect gap(tab, "#axle", on_sheet("rime")).is_near(expected, 0.02)
     wait(1s)
@@ -70,6 +72,8 @@ test "after the bell, the forecast is for the next election" {
   tab = open_page()
   wait(15.25s)
   expect tab.texts(css(".forecast b")) == ["Duchess"]
+  tab.click(role(:tab, "Cinder"))
+  expect tab.is_visible("Cinder gets 2 votes. Can you fix that?")
 }
 
 test "the fixer says what it changed, and its planet wins" {
