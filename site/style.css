@@ -36,6 +36,8 @@ body {
   scrollbar-color: var(--rule) transparent;
 }
 
+* { scrollbar-width: thin; }
+
 h1, h2, h3 { margin: 0; }
 h1 { font: 400 2.3rem / 1 var(--font-heading); }
 

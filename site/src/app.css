@@ -18,7 +18,7 @@ h1 span { white-space: nowrap; }
 header p { margin: 0; }
 .stage { grid-area: stage; position: relative; min-height: 0; overflow: hidden; }
 .desk { grid-area: desk; display: grid; grid-template-columns: 100%; overflow-y: auto; border-left: 1px solid var(--rule); }
-.desk > :global(section) { display: grid; align-content: space-evenly; gap: 0.55rem; padding: 0.75rem 1rem; border-bottom: 1px solid var(--rule); }
+.desk > :global(section) { display: grid; align-content: space-evenly; gap: 0.55rem; padding: 0.55rem 1rem; border-bottom: 1px solid var(--rule); }
 .desk > :global(section:last-of-type) { border-bottom: 0; }
 
 /* The fixer's report goes beside the desk, where it can't hide the votes. */
