@@ -1,7 +1,7 @@
 // The reigns so far, each with its own flower and its caption.
 import ./election { Poll }
 import ./flower { Flower }
-import ./orrery { Orrery }
+import ./orrery { Orrery, procession_ms }
 import ./planets { Planet }
 import ./promises
 
@@ -38,8 +38,9 @@ pub fn Chronicle.follow(edit self, edit orrery: Orrery, ms: Int) {
     left -= orrery.race.ms_to_beat()
     bell = orrery.run(orrery.race.ms_to_beat())
 
-    // The pens finish their flower at the stroke of the bell, and are lifted for the procession.
-    if bell is not none or not orrery.is_in_procession() { @trace(orrery) }
+    // The pens are down for just one cycle, which ends at the stroke of the bell. So they wait out
+    // the procession's time even if the ruler has no way to go, or their lines would overrun.
+    if bell is not none or orrery.race.elapsed_ms >= procession_ms { @trace(orrery) }
     if bell is some(poll) { @inaugurate(poll) }
   }
 

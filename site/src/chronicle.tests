@@ -1,4 +1,4 @@
-import ./machine { Machine }
+import ./machine { Machine, Setting }
 
 fn chronicle_after(seconds: Int, frame_ms: Int = 1000) -> Chronicle {
   var orrery = Orrery(Machine()), chronicle = Chronicle()
@@ -17,6 +17,36 @@ test "a reign that's left alone closes its flower, in which the ruler draws noth
 
   // Rime's arm and Bombast's come to 430 mm when they point opposite ways.
   expect reign.flower.radius_mm.is_near(430.0, 0.1)
+}
+
+// Five planets turn in step, and Moss goes the other way to call on them all.
+fn machine_rigged_for_moss() -> Machine {
+  var machine = Machine()
+  for planet in Planet.all {
+    length = machine.setting(planet).length
+    machine.adjust(planet, Setting { gear: 3, length, is_reversed: planet == :moss })
+  }
+
+  machine
+}
+
+test "a ruler who wins time after time has a promise and a closed flower for each reign" {
+  var orrery = Orrery(machine_rigged_for_moss()), chronicle = Chronicle()
+  chronicle.follow(edit orrery, 200_000)
+  expect chronicle.past.size == 5 and chronicle.terms_won(:moss) == 5
+  expect chronicle.past[1..].map(reign => reign.promise) == [
+    "An ocean in every crater, a moon over every door.",
+    "I shall make the void itself habitable.",
+    "It will be spring everywhere, all at once.",
+    "The tides will come in, and this time they will stay.",
+  ]
+  expect chronicle.current.promise == chronicle.past[1].promise
+  for reign in chronicle.past {
+    for pen in Planet.all.filter(planet => some(planet) != reign.ruler) {
+      trail = reign.flower.trail(pen)
+      expect trail.is_closed() and trail.points.words().list().size == 741
+    }
+  }
 }
 
 test "the flowers don't depend on the frame rate" {

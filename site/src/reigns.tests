@@ -1,7 +1,12 @@
-import test_tabs { css, role, wait }
+import test_tabs { BrowserTab, becomes_true, css, role, wait }
 import ./reading { open_page }
 
 with test_tabs
+
+fn hurry_to_bell(tab: BrowserTab) {
+  tab.click("Hurry")
+  expect becomes_true(10s, () => tab.attribute("Hurry", "aria-pressed") == "false")
+}
 
 test "before the first bell there are no flowers, and nobody has been crowned" {
   tab = open_page()
@@ -39,4 +44,37 @@ test "each reign leaves its own flower, captioned with its victor's promise" {
   expect file.text().contains("“I shall double the size of infinity.”")
   tab.click("Close")
   expect tab.count(css("dialog")) == 0
+}
+
+test "a ruler who wins again has a new promise, and a flower that's washed where it was left alone" {
+  set_time_limit(2m)
+  tab = open_page()
+  for planet in Planet.all {
+    tab.click(role(:tab, planet.title))
+    tab.click("12 teeth")
+    if tab.is_visible("Clockwise") == (planet == :moss) { tab.click("Reverse") }
+  }
+
+  for _ in 0..3 { hurry_to_bell(tab) }
+  expect tab.texts(css(".gallery h3")) == ["Fig. 3 · Moss", "Fig. 2 · Moss", "Fig. 1 · The Old Sun"]
+  expect tab.texts(css(".reigns q"))[..3] == [
+    "It will be spring everywhere, all at once.",
+    "I shall make the void itself habitable.",
+    "An ocean in every crater, a moon over every door.",
+  ]
+
+  // Only the old Sun's reign was tinkered with.
+  unwashed = [1, 2, 3].map(row => tab.count(css(".gallery li:nth-child({row}) [fill=none]")))
+  expect unwashed == [0, 0, 6]
+
+  // Rime's arm is shortened once its pen is down, so its line alone can't close.
+  wait(4s)
+  tab.type("Arm", "240")
+  hurry_to_bell(tab)
+  tab.click("Enlarge Fig. 4 · Moss")
+  expect tab.attribute(css("dialog polyline[fill=none]"), "data-pen") == "rime"
+  tab.click("Save as SVG")
+  saved = tab.downloads()[0].text()
+  expect saved.contains("fill='none' stroke='{Planet.rime.color}'")
+  expect saved.contains("fill='{Planet.cinder.color}' stroke='{Planet.cinder.color}'")
 }
