@@ -89,6 +89,60 @@ test "the fixer says what it changed, and its planet wins" {
   expect transform_of(tab, on_sheet("rime")) == [0.0, 0.0]
 }
 
+test "each change that the fixer reports is made, to the rivals' arms too" {
+  tab = open_page()
+  wait(12s)
+  tab.click("Call the fixer for Rime")
+  wait(100ms)
+  report = [
+    "Nobody saw a thing.",
+    "Cinder now has a gear of 28 teeth, an arm of 220 mm and its wheel reversed.",
+    "Vesper now has a gear of 8 teeth and an arm of 60 mm.",
+    "Rime now has a gear of 48 teeth, an arm of 190 mm and its wheel reversed.",
+  ]
+  expect tab.is_visible(report.join(" "))
+  settings = Planet.all.map(planet => {
+    tab.click(role(:tab, planet.title))
+    shown_setting(tab).join(", ")
+  })
+
+  expect settings == [
+    "28, 220 mm, Clockwise",
+    "8, 60 mm, Clockwise",
+    "28, 145 mm, Clockwise",
+    "8, 180 mm, Clockwise",
+    "32, 215 mm, Counterclockwise",
+    "48, 190 mm, Clockwise",
+  ]
+  expect tab.texts(css(".forecast b")) == ["Rime"]
+  wait(3.5s)
+  expect tab.texts(css(".ruler")) == ["Rime"]
+}
+
+test "the clock stands still while the fixer works, and then goes on" {
+  tab = open_page()
+  wait(15.25s)
+
+  // Moss needs the longest search. Even that takes only 4 ms of a test's time, so frames have to
+  // come quickly to fall within it.
+  tab.click(role(:tab, "Moss"))
+  tab.set_frame_rate(1000)
+  wait(260ms)
+  if each(false, true) { tab.click("Hurry") }
+  tab.click("Call the fixer for Moss")
+  place = transform_of(tab, on_sheet("vesper"))
+  var frames = 0
+  while tab.is_visible("The fixer has stopped the clock…") {
+    expect transform_of(tab, on_sheet("vesper")) == place
+    wait(1ms)
+    frames += 1
+  }
+
+  expect frames >= 3 and tab.texts(css(".forecast b")) == ["Moss"]
+  wait(10ms)
+  expect transform_of(tab, on_sheet("vesper")) != place
+}
+
 test "a fixer who's called too late changes nothing" {
   tab = open_page()
   wait(14.75s)
