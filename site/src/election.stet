@@ -34,11 +34,40 @@ pub fn Poll.vote(self, voter: Planet) -> Planet? {
   choice
 }
 
+// The voter has some goodwill toward this candidate, more than toward anyone later on the ballot,
+// and no less than toward anyone earlier. This is apart from `vote`, so that it can check the
+// count.
+spec fn Poll.backs(self, voter: Int, candidate: Int) -> Bool {
+  require 0 <= voter < planet_count and 0 <= candidate < planet_count
+
+  row = @readings[voter]
+  voter != candidate
+    and row[candidate] > 0
+    and (every earlier in 0..candidate { earlier == voter or row[earlier] <= row[candidate] })
+    and (every later in candidate + 1..planet_count {
+      later == voter or row[later] < row[candidate]
+    })
+}
+
 pub fn Poll.votes_for(self, candidate: Planet) -> Int {
+  claim result == [0, 1, 2, 3, 4, 5].count(voter => @backs(voter, Int(candidate)))
+
+  // Nobody's own vote is among them.
+  claim 0 <= result < planet_count
+
   Planet.all.count(voter => @vote(voter) == some(candidate))
 }
 
+// No vote is lost, and none is counted twice.
+pub proof fn each_vote_counts_once(poll: Poll) {
+  claim Planet.all.sum(candidate => poll.votes_for(candidate))
+    == Planet.all.count(voter => poll.vote(voter) is not none)
+}
+
 pub fn Poll.goodwill_toward(self, candidate: Planet) -> Int {
+  // It's the candidate's column, which is what the others feel, and not its own row.
+  claim result == @readings.sum(row => Int(row[Int(candidate)]))
+
   Planet.all.sum(voter => Int(@reading(voter, candidate)))
 }
 
@@ -53,6 +82,14 @@ pub fn Poll.winner(self) -> Planet {
   claim every rival: Planet { @votes_for(rival) <= @votes_for(result) }
   claim every rival: Planet { not @is_ahead(rival, result) }
   claim every rival: Planet { Int(rival) <= Int(result) or @is_ahead(result, rival) }
+
+  // The tie-breaks again, in words that a slip in `is_ahead` can't change.
+  claim every rival: Planet {
+    if @votes_for(rival) == @votes_for(result) {
+      @goodwill_toward(rival) < @goodwill_toward(result)
+        or (@goodwill_toward(rival) == @goodwill_toward(result) and Int(rival) <= Int(result))
+    }
+  }
 
   var leader = Planet.cinder
   for candidate in Planet.all {
