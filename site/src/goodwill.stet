@@ -1,7 +1,7 @@
 // The gauges. Each planet has one for every other, which fills in its company and leaks otherwise.
 import ./election { Poll, Reading }
 import ./geometry { Point, hairs_per_mm, squared_distance }
-import ./planets { planet_count }
+import ./planets { Planet, planet_count }
 
 // Two planets keep each other company while they're less than this far apart.
 pub const reach_mm = 100
@@ -29,7 +29,7 @@ pub fn closeness(a: Point, b: Point) -> Closeness {
   if squared < squared_reach { 100 - squared * 100 / squared_reach } else { 0 }
 }
 
-fn next_level(level: Level, company: Closeness) -> Level {
+pub fn next_level(level: Level, company: Closeness) -> Level {
   claim if company > 0 { result > level or result == full } else { result < level or result == 0 }
 
   if company > 0 {
@@ -45,7 +45,19 @@ pub type Gauges { levels: [[Level; planet_count]; planet_count] }
 
 pub fn Gauges.new() -> Gauges { Gauges { levels: [[0; planet_count]; planet_count] } }
 
-pub fn Gauges.is_empty(self) -> Bool { @levels.all(row => row.all(level => level == 0)) }
+pub spec fn Gauges.level(self, voter: Planet, other: Planet) -> Level {
+  @levels[Int(voter)][Int(other)]
+}
+
+pub fn Gauges.is_empty(self) -> Bool {
+  claim if result {
+    every voter: Planet {
+      every other: Planet { @poll().reading(voter, other) == 0 }
+    }
+  }
+
+  @levels.all(row => row.all(level => level == 0))
+}
 
 // Moves every gauge on by one beat, given where the planets are.
 pub fn Gauges.canvass(edit self, places: [Point]) {
@@ -71,6 +83,9 @@ pub fn Gauges.poll(self) -> Poll {
   claim every voter, row in @levels {
     every other, level in row { result.readings[voter][other] == level * 100 / full }
   }
+
+  // The board leaves out a planet's gauge for itself, so that must add nothing to a tie-break.
+  claim every planet: Planet { result.reading(planet, planet) == 0 }
 
   var readings: [[Reading; planet_count]; planet_count] = [[0; planet_count]; planet_count]
   for voter, row in @levels {

@@ -72,6 +72,9 @@ pub fn Orrery.run(edit self, ms: Int) -> Poll? {
 
   claim if result is not none { @race.gauges.is_empty() }
 
+  // Holding office gives no edge in the race.
+  claim @race == (old @race).after(ms)
+
   // At the stroke itself the old ruler is still in the middle, so the picture doesn't jump either.
   claim if result is not none { @center() == @seat_of(old @ruler) }
 
@@ -84,6 +87,13 @@ pub fn Orrery.run(edit self, ms: Int) -> Poll? {
 pub fn Orrery.adjust(edit self, planet: Planet, setting: Setting) {
   claim @race.machine.setting(planet) == setting
   claim every other: Planet { @place(other) == old @place(other) }
+  claim every other: Planet {
+    other == planet or @race.machine.arm(other) == old @race.machine.arm(other)
+  }
+
+  // Tinkering buys no goodwill and no time, and unseats nobody.
+  claim @race.gauges == old @race.gauges and @race.elapsed_ms == old @race.elapsed_ms
+  claim @ruler == old @ruler and @predecessor == old @predecessor
 
   @race.adjust(planet, setting)
 }

@@ -1,6 +1,6 @@
 // One campaign after another. A race doesn't know who rules, so holding office can't affect it.
 import ./election { Poll }
-import ./goodwill { Gauges }
+import ./goodwill { Gauges, closeness, next_level }
 import ./machine { Machine, Setting }
 import ./planets { Planet }
 
@@ -28,6 +28,9 @@ pub fn Race.ms_to_bell(self) -> Int { term_ms - @elapsed_ms }
 // The longest that a frame may be. One frame has to show the readings that decide the election, and
 // another the emptied gauges, however slow the screen or hurried the machine.
 pub fn Race.ms_to_next_showing(self) -> Int {
+  claim 0 < result <= @ms_to_bell()
+  claim (result == @ms_to_bell()) == (@ms_to_beat() == @ms_to_bell())
+
   if @ms_to_bell() > beat_ms { @ms_to_bell() - beat_ms } else { @ms_to_bell() }
 }
 
@@ -38,6 +41,20 @@ pub fn Race.run(edit self, ms: Int) -> Poll? {
   claim (result is not none) == (ms == old @ms_to_bell())
   claim (result is not none) == (@elapsed_ms == 0)
   claim if result is some(poll) { poll == (old @gauges).poll() }
+  claim @elapsed_ms == (old @elapsed_ms + ms) % term_ms
+
+  // Between beats the gauges stand still. On a beat, each takes one step, by how close its two
+  // planets are now.
+  claim if @elapsed_ms % beat_ms != 0 { @gauges == old @gauges }
+  claim if @elapsed_ms % beat_ms == 0 and result is none {
+    every voter: Planet {
+      every other: Planet {
+        company = closeness(@machine.place(voter), @machine.place(other))
+        other == voter
+          or @gauges.level(voter, other) == next_level((old @gauges).level(voter, other), company)
+      }
+    }
+  }
 
   // The arms move in just the same way whether or not there's an election.
   claim every planet: Planet { @machine.arm(planet) == (old @machine).arm(planet).after(ms) }
@@ -51,6 +68,15 @@ pub fn Race.run(edit self, ms: Int) -> Poll? {
 
   if @elapsed_ms % beat_ms == 0 { @gauges.canvass(@machine.arms.map(arm => arm.tip())) }
   none
+}
+
+// This is `run` in a form that a claim can call.
+pub spec fn Race.after(self, ms: Int) -> Race {
+  require 0 < ms <= @ms_to_beat()
+
+  var later = copy self
+  _ = later.run(ms)
+  later
 }
 
 pub fn Race.adjust(edit self, planet: Planet, setting: Setting) {
