@@ -143,13 +143,20 @@ test "the clock stands still while the fixer works, and then goes on" {
   expect transform_of(tab, on_sheet("vesper")) != place
 }
 
-test "a fixer who's called too late changes nothing" {
+test "a fixer who's called too late changes nothing, and succeeds if asked again after the bell" {
+  set_time_limit(2m)
   tab = open_page()
   wait(14.75s)
   tab.click("Call the fixer for Rime")
   wait(100ms)
   expect tab.is_visible("The fixer can't find a way in time. Ask again after the bell.")
   expect shown_setting(tab) == ["12", "250 mm", "Counterclockwise"]
+  wait(6s)
+  expect tab.texts(css(".ruler")) == ["Bombast"]
+  tab.click("Call the fixer for Rime")
+  tab.click("Hurry")
+  wait(9s)
+  expect tab.texts(css(".ruler")) == ["Rime"]
 }
 
 test "tinkering sends a busy fixer away, and the clock goes on" {
