@@ -1,9 +1,11 @@
 // The reigns so far, each with its own flower and its caption.
 import ./election { Poll }
 import ./flower { Flower }
+import ./machine { frames_add_up }
 import ./orrery { Orrery, procession_ms }
 import ./planets { Planet }
 import ./promises
+import ./race { term_ms }
 
 // Reign 0 is the old Sun's, whose ruler is none.
 pub data Reign {
@@ -24,6 +26,9 @@ pub type Chronicle { pub readonly past: List<Frozen<Reign>> = [], pub readonly c
   // No reign is missing from the record.
   claim @current.number == @past.size
   claim every i, reign in @past { reign.number == i }
+  // Nobody is captioned with another's promise.
+  claim promises.is_made_by(@current.promise, @current.ruler)
+  claim every reign in @past { promises.is_made_by(reign.promise, reign.ruler) }
 
 pub fn Chronicle.new() -> Chronicle {
   Chronicle {
@@ -31,12 +36,53 @@ pub fn Chronicle.new() -> Chronicle {
   }
 }
 
+// The ruler, promise and mandate of a reign, whether or not it's over.
+pub spec fn Chronicle.caption(self, number: Int) -> (Planet?, Text, Text) {
+  require 0 <= number <= @past.size
+
+  if number == @past.size { return (@current.ruler, @current.promise, @current.mandate) }
+  (@past[number].ruler, @past[number].promise, @past[number].mandate)
+}
+
 // Runs the orrery for some time, and records all that it draws and everyone it elects.
 pub fn Chronicle.follow(edit self, edit orrery: Orrery, ms: Int) {
+  spec ms_since_bell = old orrery.race.elapsed_ms + max(ms, 0)
+
+  // The ruler in the caption is the one that's pinned.
+  claim if old @current.ruler == old orrery.ruler { @current.ruler == orrery.ruler }
+
+  // No time is lost, and each bell adds just one reign, even if the ruler wins again.
+  claim orrery.race.elapsed_ms == ms_since_bell % term_ms
+  claim @past.size == old @past.size + ms_since_bell / term_ms
+
+  // History isn't rewritten.
+  claim every i, reign in old @past { identical(@past[i], reign) }
+  claim @caption(old @past.size) == old @caption(@past.size)
+
+  // A new reign has clean paper, until its ruler has been carried to the middle.
+  claim if @past.size > old @past.size and orrery.race.elapsed_ms < procession_ms {
+    @current.flower.is_blank()
+  }
+
+  // However many bells strike, the arms just go on as they were set.
+  claim orrery.race.machine.has_run(old orrery.race.machine, max(ms, 0))
+
   var left = ms
   while left >= orrery.race.ms_to_beat() {
-    left -= orrery.race.ms_to_beat()
-    bell = orrery.run(orrery.race.ms_to_beat())
+    invariant left == ms or 0 <= left < ms
+    invariant (@past.size - old @past.size) * term_ms + orrery.race.elapsed_ms + max(left, 0)
+      == ms_since_bell
+    invariant if @past.size > old @past.size and orrery.race.elapsed_ms < procession_ms {
+      @current.flower.is_blank()
+    }
+
+    invariant orrery.race.machine.has_run(old orrery.race.machine, ms - left)
+
+    spec before = orrery.race.machine
+    step = orrery.race.ms_to_beat()
+    bell = orrery.run(step)
+    proof frames_add_up(old orrery.race.machine, before, orrery.race.machine, ms - left, step)
+    left -= step
 
     // The pens are down for just one cycle, which ends at the stroke of the bell. So they wait out
     // the procession's time even if the ruler has no way to go, or their lines would overrun.

@@ -16,6 +16,10 @@ pub fn Flower.new() -> Flower { Flower { trails: List.filled(planet_count, Trail
 
 pub fn Flower.trail(self, pen: Planet) -> read Trail { @trails[Int(pen)] }
 
+pub spec fn Flower.is_blank(self) -> Bool {
+  every trail in @trails { trail == Trail {} }
+}
+
 pub fn Flower.draw_to(edit self, pen: Planet, place: Point) {
   edit trail = @trails[Int(pen)]
   trail.points.add("{to_mm(place.x).to_fixed(1)},{to_mm(place.y).to_fixed(1)} ")

@@ -43,8 +43,19 @@ pub fn Arm.degrees(self) -> F64 { F64(@travel) * 360.0 / F64(cycle_ms) }
 
 pub fn Arm.tip(self) -> Point { Point.polar(@extent, @degrees().floor_mod(360.0)) }
 
+// The arm has turned at its gear's speed for this long, and slid toward the length that it's set
+// to.
+pub spec fn Arm.has_run(self, from: Arm, ms: Int) -> Bool {
+  turn = if from.setting.is_reversed { from.travel - @travel } else { @travel - from.travel }
+  (goal, slide) = (from.setting.length * hairs_per_mm, slide_hairs_per_ms * ms)
+  @setting == from.setting
+    and turn == from.setting.gear * ms
+    and @extent == max(from.extent - slide, min(goal, from.extent + slide))
+}
+
 pub fn Arm.after(self, ms: Int) -> Arm {
   require ms >= 0
+  claim result.has_run(self, ms)
   claim result.setting == @setting
   claim (result.travel - @travel).abs() <= 12 * ms
   claim (result.extent - @extent).abs() <= slide_hairs_per_ms * ms
@@ -77,8 +88,22 @@ pub fn Machine.setting(self, planet: Planet) -> Setting { @arm(planet).setting }
 // Where a planet is, measured from the axle.
 pub fn Machine.place(self, planet: Planet) -> Point { @arm(planet).tip() }
 
+pub spec fn Machine.has_run(self, from: Machine, ms: Int) -> Bool {
+  opaque
+
+  every planet: Planet { @arm(planet).has_run(from.arm(planet), ms) }
+}
+
+// It makes no difference to the arms how the time is cut into frames.
+pub proof fn frames_add_up(start: Machine, middle: Machine, end: Machine, first: Int, second: Int) {
+  require first >= 0 and middle.has_run(start, first)
+  require second >= 0 and end.has_run(middle, second)
+  claim end.has_run(start, first + second)
+}
+
 pub fn Machine.run(edit self, ms: Int) {
   require ms >= 0
+  claim @has_run(old self, ms)
   claim every i, arm in @arms { arm == (old @arms)[i].after(ms) }
 
   for edit arm in @arms { arm = arm.after(ms) }

@@ -2,8 +2,15 @@ import ./planets { Planet }
 
 pub const farewell = "I have shone quite enough. Sort it out among yourselves."
 
+// A ruler of none is the old Sun.
+pub spec fn is_made_by(words: Text, ruler: Planet?) -> Bool {
+  if ruler is some(planet) { manifesto(planet).has(words) } else { words == farewell }
+}
+
 // What a victor promises, given how many terms it has already served.
 pub fn promise(victor: Planet, terms_served: Size) -> Text {
+  claim is_made_by(result, victor)
+
   choices = manifesto(victor)
   choices[terms_served % choices.size]
 }

@@ -71,7 +71,7 @@ pub fn Race.run(edit self, ms: Int) -> Poll? {
 }
 
 // This is `run` in a form that a claim can call.
-pub spec fn Race.after(self, ms: Int) -> Race {
+pub fn Race.after(self, ms: Int) -> Race {
   require 0 < ms <= @ms_to_beat()
 
   var later = copy self
