@@ -44,6 +44,15 @@ pub spec fn Chronicle.caption(self, number: Int) -> (Planet?, Text, Text) {
   (@past[number].ruler, @past[number].promise, @past[number].mandate)
 }
 
+// Either the reign with this number is still heading for that poll, or its winner came next.
+pub spec fn Chronicle.bears_out(self, poll: Poll, number: Size, orrery: Orrery) -> Bool {
+  if @past.size > number {
+    @caption(number + 1).0 == some(poll.winner())
+  } else {
+    orrery.race.is_heading_for(poll)
+  }
+}
+
 // Runs the orrery for some time, and records all that it draws and everyone it elects.
 pub fn Chronicle.follow(edit self, edit orrery: Orrery, ms: Int) {
   spec ms_since_bell = old orrery.race.elapsed_ms + max(ms, 0)
@@ -54,6 +63,11 @@ pub fn Chronicle.follow(edit self, edit orrery: Orrery, ms: Int) {
   // No time is lost, and each bell adds just one reign, even if the ruler wins again.
   claim orrery.race.elapsed_ms == ms_since_bell % term_ms
   claim @past.size == old @past.size + ms_since_bell / term_ms
+
+  // The next reign goes to whoever was forecast to win.
+  claim every poll: Poll {
+    if (old orrery).race.is_heading_for(poll) { @bears_out(poll, old @past.size, orrery) }
+  }
 
   // History isn't rewritten.
   claim every i, reign in old @past { identical(@past[i], reign) }

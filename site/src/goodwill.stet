@@ -9,7 +9,7 @@ pub const reach_mm = 100
 const squared_reach = reach_mm * hairs_per_mm * reach_mm * hairs_per_mm
 
 // A gauge moves by far less than one point at a time, so its level is kept in drops.
-const drops_per_point = 10_000
+pub const drops_per_point = 10_000
 const full = 100 * drops_per_point
 
 // A beat of the closest company fills a twentieth of the room that's left in a gauge. The leak
@@ -17,12 +17,23 @@ const full = 100 * drops_per_point
 const beats_to_fill = 20
 const beats_to_leak = 128
 
-type Level = Int where 0 <= it <= full
+pub type Level = Int where 0 <= it <= full
 
 // This is 0 for planets that are out of reach, and 100 for two in the same place.
 pub type Closeness = Int where 0 <= it <= 100
 
+// Company falls off with the square of the distance.
+pub spec fn exact_closeness(a: Point, b: Point) -> Closeness {
+  opaque
+
+  claim (result > 0) == ((a.x - b.x) * (a.x - b.x) + (a.y - b.y) * (a.y - b.y) < squared_reach)
+
+  squared = (a.x - b.x) * (a.x - b.x) + (a.y - b.y) * (a.y - b.y)
+  (100 - squared * 100 / squared_reach).clamp(0, 100)
+}
+
 pub fn closeness(a: Point, b: Point) -> Closeness {
+  claim result == exact_closeness(a, b)
   claim (result > 0) == (squared_distance(a, b) < squared_reach)
 
   squared = squared_distance(a, b)
@@ -66,7 +77,7 @@ pub fn Gauges.canvass(edit self, places: [Point]) {
     every other in 0..planet_count {
       other == voter
         or @levels[voter][other]
-          == next_level((old @levels)[voter][other], closeness(places[voter], places[other]))
+          == next_level((old @levels)[voter][other], exact_closeness(places[voter], places[other]))
     }
   }
 

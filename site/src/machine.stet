@@ -41,7 +41,37 @@ pub fn Arm.new(setting: Setting, percent_round: Int = 0) -> Arm {
 
 pub fn Arm.degrees(self) -> F64 { F64(@travel) * 360.0 / F64(cycle_ms) }
 
-pub fn Arm.tip(self) -> Point { Point.polar(@extent, @degrees().floor_mod(360.0)) }
+// Whole turns are dropped before anything is rounded, so an arm comes back to the very same place.
+pub fn Arm.tip(self) -> Point { tip_at(@extent, @travel.floor_mod(cycle_ms)) }
+
+fn tip_at(extent: Int, travel: Int) -> Point {
+  Point.polar(extent, F64(travel) * 360.0 / F64(cycle_ms))
+}
+
+// Where the tip will be after this long, if nobody touches the arm.
+pub spec fn Arm.tip_in(self, ms: Int) -> Point {
+  opaque
+
+  require ms >= 0
+
+  (goal, slide) = (@setting.length * hairs_per_mm, slide_hairs_per_ms * ms)
+  tip_at(
+    max(@extent - slide, min(goal, @extent + slide)),
+    (@travel + @setting.speed() * ms).floor_mod(cycle_ms),
+  )
+}
+
+pub proof fn stays_on_course(from: Arm, to: Arm, ms: Int, further: Int) {
+  require ms >= 0 and further >= 0 and to.has_run(from, ms)
+  claim to.tip() == from.tip_in(ms)
+  claim to.tip_in(further) == from.tip_in(ms + further)
+}
+
+// This is why a flower closes, so long as no arm is still sliding when the pens come down.
+pub proof fn comes_round_in_a_cycle(arm: Arm) {
+  require arm.extent == arm.setting.length * hairs_per_mm
+  claim arm.tip_in(cycle_ms) == arm.tip()
+}
 
 // The arm has turned at its gear's speed for this long, and slid toward the length that it's set
 // to.

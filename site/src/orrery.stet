@@ -75,6 +75,11 @@ pub fn Orrery.run(edit self, ms: Int) -> Poll? {
   // Holding office gives no edge in the race.
   claim @race == (old @race).after(ms)
   claim @race.machine.has_run(old @race.machine, ms)
+  claim every poll: Poll {
+    if (old @race).is_heading_for(poll) {
+      if result is none { @race.is_heading_for(poll) } else { result == some(poll) }
+    }
+  }
 
   // At the stroke itself the old ruler is still in the middle, so the picture doesn't jump either.
   claim if result is not none { @center() == @seat_of(old @ruler) }

@@ -1,14 +1,18 @@
 // One campaign after another. A race doesn't know who rules, so holding office can't affect it.
 import ./election { Poll }
-import ./goodwill { Gauges, closeness, next_level }
-import ./machine { Machine, Setting }
-import ./planets { Planet }
+import ./goodwill { Gauges, Level, drops_per_point, exact_closeness, next_level }
+import ./machine { Machine, Setting, stays_on_course }
+import ./planets { Planet, planet_count }
+
+part race_lemmas
 
 // The time from one bell to the next.
 pub const term_ms = 40_000
 
 // The gauges move once a beat, whatever the frame rate, so every screen sees the same election.
 pub const beat_ms = 50
+
+const last_beat = term_ms / beat_ms - 1
 
 pub type Race {
   pub readonly machine: Machine,
@@ -34,6 +38,27 @@ pub fn Race.ms_to_next_showing(self) -> Int {
   if @ms_to_bell() > beat_ms { @ms_to_bell() - beat_ms } else { @ms_to_bell() }
 }
 
+// What a gauge will hold at a later beat of this term, if nobody touches the machine.
+spec fn Race.level_at(self, voter: Planet, other: Planet, beat: Int) -> Level {
+  decreases beat
+
+  ms = beat * beat_ms - @elapsed_ms
+  if ms <= 0 or voter == other { return @gauges.level(voter, other) }
+  company = exact_closeness(@machine.arm(voter).tip_in(ms), @machine.arm(other).tip_in(ms))
+  next_level(@level_at(voter, other, beat - 1), company)
+}
+
+// The gauges will show these readings at the last beat before the bell.
+pub spec fn Race.is_heading_for(self, poll: Poll) -> Bool {
+  opaque
+
+  every voter: Planet {
+    every other: Planet {
+      poll.reading(voter, other) == @level_at(voter, other, last_beat) / drops_per_point
+    }
+  }
+}
+
 // Runs no further than the next beat. If the bell strikes, this returns what the gauges read just
 // before they were emptied.
 pub fn Race.run(edit self, ms: Int) -> Poll? {
@@ -49,7 +74,7 @@ pub fn Race.run(edit self, ms: Int) -> Poll? {
   claim if @elapsed_ms % beat_ms == 0 and result is none {
     every voter: Planet {
       every other: Planet {
-        company = closeness(@machine.place(voter), @machine.place(other))
+        company = exact_closeness(@machine.place(voter), @machine.place(other))
         other == voter
           or @gauges.level(voter, other) == next_level((old @gauges).level(voter, other), company)
       }
@@ -59,14 +84,22 @@ pub fn Race.run(edit self, ms: Int) -> Poll? {
   // The arms move in just the same way whether or not there's an election.
   claim every planet: Planet { @machine.arm(planet) == (old @machine).arm(planet).after(ms) }
 
+  // However the time is cut into frames, the race ends as it was going to.
+  claim every poll: Poll {
+    (old self).is_heading_for(poll)
+      == if result is none { @is_heading_for(poll) } else { result == some(poll) }
+  }
+
   @machine.run(ms)
   @elapsed_ms += ms
   if @elapsed_ms == term_ms {
+    proof last_beat_decides(old self)
     @elapsed_ms = 0
     return replace(edit @gauges, Gauges()).poll()
   }
 
   if @elapsed_ms % beat_ms == 0 { @gauges.canvass(@machine.arms.map(arm => arm.tip())) }
+  proof race_stays_on_course(old self, self)
   none
 }
 
@@ -88,8 +121,12 @@ pub fn Race.adjust(edit self, planet: Planet, setting: Setting) {
 
 // What the gauges will read at the bell, if nobody touches the machine before then.
 pub fn Race.forecast(self) -> Poll {
+  claim @is_heading_for(result)
+
   var rehearsal = copy self
   loop {
+    invariant every poll: Poll { rehearsal.is_heading_for(poll) == @is_heading_for(poll) }
+
     if rehearsal.run(rehearsal.ms_to_beat()) is some(poll) { return poll }
   }
 }
