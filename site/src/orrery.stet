@@ -90,6 +90,13 @@ pub fn Orrery.run(edit self, ms: Int) -> Poll? {
   poll
 }
 
+// Tinkering moves no arm, buys no goodwill and no time, and unseats nobody.
+pub spec fn Orrery.differs_only_in_settings(self, from: Orrery) -> Bool {
+  @race.differs_only_in_settings(from.race)
+    and @ruler == from.ruler
+    and @predecessor == from.predecessor
+}
+
 pub fn Orrery.adjust(edit self, planet: Planet, setting: Setting) {
   claim @race.machine.setting(planet) == setting
   claim every other: Planet { @place(other) == old @place(other) }
@@ -97,9 +104,7 @@ pub fn Orrery.adjust(edit self, planet: Planet, setting: Setting) {
     other == planet or @race.machine.arm(other) == old @race.machine.arm(other)
   }
 
-  // Tinkering buys no goodwill and no time, and unseats nobody.
-  claim @race.gauges == old @race.gauges and @race.elapsed_ms == old @race.elapsed_ms
-  claim @ruler == old @ruler and @predecessor == old @predecessor
+  claim @differs_only_in_settings(old self)
 
   @race.adjust(planet, setting)
 }

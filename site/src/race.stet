@@ -112,7 +112,14 @@ pub fn Race.after(self, ms: Int) -> Race {
   later
 }
 
+pub spec fn Race.differs_only_in_settings(self, from: Race) -> Bool {
+  @gauges == from.gauges and @elapsed_ms == from.elapsed_ms and every i, arm in @machine.arms {
+    arm.travel == from.machine.arms[i].travel and arm.extent == from.machine.arms[i].extent
+  }
+}
+
 pub fn Race.adjust(edit self, planet: Planet, setting: Setting) {
+  claim @differs_only_in_settings(old self)
   claim @machine.setting(planet) == setting
   claim @gauges == old @gauges and @elapsed_ms == old @elapsed_ms
 

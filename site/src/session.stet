@@ -1,12 +1,10 @@
 // The page's state, and the clock that drives it.
 import widgets/toasts
-import ./chronicle { Chronicle }
 import ./fixer { Search, Tweak }
 import ./grip { Grip }
 import ./machine { Gear, Length, Machine, Setting }
-import ./orrery { Orrery }
 import ./planets { Planet }
-import ./race { Race }
+import ./realm { Realm }
 
 // The page opens late in the old Sun's reign, so that the first election isn't long in coming.
 const opening_ms = 25_000
@@ -24,17 +22,16 @@ pub var pace: Pace = if Window.matches_media("(prefers-reduced-motion: reduce)")
   :steady
 }
 
-pub var orrery = Orrery(Machine())
-pub var chronicle = Chronicle()
-
-// A forecast rehearses the rest of the term, so it's only made again after a change or a bell.
-pub var forecast = Race(Machine()).forecast()
+var realm = Realm(Machine())
 
 // The planet whose arm the controls work on.
 pub var chosen = Planet.rime
 
 var grip: Grip? = none
 
+pub live orrery = @realm.orrery
+pub live chronicle = @realm.chronicle
+pub live forecast = @realm.forecast
 pub live setting = @orrery.race.machine.setting(@chosen)
 pub live past = @chronicle.past
 pub live poll = @orrery.race.gauges.poll()
@@ -58,12 +55,8 @@ task keep_time {
 fn next_frame_ms() -> Int { (await Window.next_frame()).round().to_int_clamped() }
 
 fn advance(ms: Int) {
-  does_bell_strike = ms >= @orrery.race.ms_to_bell()
-  @chronicle.follow(edit @orrery, ms)
-  if does_bell_strike {
-    @forecast = @orrery.race.forecast()
-    @pace = :steady
-  }
+  if ms >= @orrery.race.ms_to_bell() { @pace = :steady }
+  @realm.advance(ms)
 }
 
 pub fn toggle_pause() {
@@ -76,11 +69,7 @@ pub fn toggle_hurry() {
 
 pub fn choose(planet: Planet) { @chosen = planet }
 
-pub fn adjust(planet: Planet, to: Setting) {
-  if to == @orrery.race.machine.setting(planet) { return }
-  @orrery.adjust(planet, to)
-  @forecast = @orrery.race.forecast()
-}
+pub fn adjust(planet: Planet, to: Setting) { @realm.adjust(planet, to) }
 
 pub fn unrig() {
   for planet in Planet.all { adjust(planet, Machine().setting(planet)) }
