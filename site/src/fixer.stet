@@ -17,22 +17,30 @@ pub type Progress = searching | found | gave_up
 // A search tries the favorite's own arm first, and then one rival's after another, and keeps each
 // change that helps. It can take seconds, so it goes in steps, between which the page can draw.
 pub type Search {
-  favorite: Planet,
-  untouched: Machine,
-  best: Race,
-  best_poll: Poll,
+  pub readonly favorite: Planet,
+  pub readonly untouched: Race,
+  pub readonly best: Race,
+  pub readonly best_poll: Poll,
   arms_tried: Size = 0,
   untried: List<(Planet, Setting)> = [],
 }
   claim @best_poll == @best.forecast()
+  claim @best.is_heading_for(@best_poll)
+  // The fixer never moves a planet, a gauge or the clock.
+  claim @best.differs_only_in_settings(@untouched)
+  claim every method { @favorite == old @favorite and @untouched == old @untouched }
+
+pub spec fn Search.has_found(self) -> Bool { @best_poll.winner() == @favorite }
 
 pub fn Search.new(race: Race, favorite: Planet) -> Search {
-  Search { favorite, untouched: race.machine, best: race, best_poll: race.forecast() }
+  claim result.favorite == favorite and result.untouched == race
+
+  Search { favorite, untouched: race, best: race, best_poll: race.forecast() }
 }
 
 // Does about a frame's worth of work. Rehearsals get shorter toward the bell, so more of them fit.
 pub fn Search.work(edit self) -> Progress {
-  claim if result == :found { @best.forecast().winner() == @favorite }
+  claim if result == :found { @best.forecast().winner() == @favorite and @has_found() }
 
   for _ in 0..3 * term_ms / @best.ms_to_bell() {
     progress = @step()
@@ -44,7 +52,7 @@ pub fn Search.work(edit self) -> Progress {
 
 // Rehearses the rest of the term with one more setting.
 fn Search.step(edit self) -> Progress {
-  claim if result == :found { @best.forecast().winner() == @favorite }
+  claim if result == :found { @best.forecast().winner() == @favorite and @has_found() }
 
   if @best_poll.winner() == @favorite { return :found }
   if @untried.is_empty() and @arms_tried < most_rounds * planet_count { @take_next_arm() }
@@ -79,10 +87,24 @@ fn Search.scatter(edit self, seat: Int) {
   @best_poll = @best.forecast()
 }
 
+// The plan names every setting that differs between the two machines, and no other.
+pub spec fn tells_all(plan: [Tweak], from: Machine, to: Machine) -> Bool {
+  (every tweak in plan {
+    tweak.from == from.setting(tweak.planet)
+      and tweak.to == to.setting(tweak.planet)
+      and tweak.from != tweak.to
+  })
+    and every planet: Planet {
+      from.setting(planet) == to.setting(planet) or any tweak in plan { tweak.planet == planet }
+    }
+}
+
 pub fn Search.plan(self) -> List<Tweak> {
+  claim tells_all(result, @untouched.machine, @best.machine)
+
   tweaks = Planet.all.map(planet => Tweak {
     planet,
-    from: @untouched.setting(planet),
+    from: @untouched.machine.setting(planet),
     to: @best.machine.setting(planet),
   })
 

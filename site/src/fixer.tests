@@ -21,6 +21,13 @@ fn find_plan(race: Race, favorite: Planet) -> List<Tweak>? {
 
 fn can_win(race: Race, favorite: Planet) -> Bool {
   plan = find_plan(race, favorite) else return false
+
+  // It has only the gears in the tray and the notches on the slider, like anyone else.
+  for tweak in plan {
+    expect tweak.to.gear == tweak.from.gear or gears.has(tweak.to.gear)
+    expect tweak.to.length == tweak.from.length or tweak.to.length % 5 == 0
+  }
+
   var rigged = copy race
   for tweak in plan { rigged.adjust(tweak.planet, tweak.to) }
   rigged.forecast().winner() == favorite

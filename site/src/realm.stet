@@ -2,10 +2,11 @@
 // step with one another.
 import ./chronicle { Chronicle }
 import ./election { Poll }
+import ./fixer { Search, Tweak, tells_all }
 import ./machine { Machine, Setting }
 import ./orrery { Orrery }
 import ./planets { Planet }
-import ./race { term_ms }
+import ./race { has_one_outcome, term_ms }
 
 // A forecast rehearses the rest of the term, so it's only made again after a change or a bell.
 pub type Realm {
@@ -51,4 +52,33 @@ pub fn Realm.adjust(edit self, planet: Planet, to: Setting) {
   if to == @orrery.race.machine.setting(planet) { return }
   @orrery.adjust(planet, to)
   @forecast = @orrery.race.forecast()
+}
+
+// Makes the changes that the fixer has found, and returns them for its report.
+pub fn Realm.carry_out(edit self, search: Search) -> List<Tweak> {
+  // A plan only suits the moment that it was made for.
+  require search.untouched == @orrery.race
+  claim if search.has_found() { @forecast.winner() == search.favorite }
+  claim tells_all(result, old @orrery.race.machine, @orrery.race.machine)
+  claim @orrery.differs_only_in_settings(old @orrery) and identical(@chronicle, old @chronicle)
+
+  plan = search.plan()
+  for done, tweak in plan {
+    invariant @orrery.differs_only_in_settings(old @orrery)
+      and identical(@chronicle, old @chronicle)
+    invariant every planet: Planet {
+      @orrery.race.machine.setting(planet) == search.best.machine.setting(planet)
+        or any later in done..plan.size { plan[later].planet == planet }
+    }
+
+    @adjust(tweak.planet, tweak.to)
+  }
+
+  prove every i, arm in @orrery.race.machine.arms { arm == search.best.machine.arms[i] } by {
+    prove @orrery.race.machine.setting(Planet.all[i]) == search.best.machine.setting(Planet.all[i])
+  }
+
+  prove @orrery.race == search.best
+  proof has_one_outcome(search.best, @forecast, search.best_poll)
+  plan
 }

@@ -1,6 +1,6 @@
 // The page's state, and the clock that drives it.
 import widgets/toasts
-import ./fixer { Search, Tweak }
+import ./fixer { Search }
 import ./grip { Grip }
 import ./machine { Gear, Length, Machine, Setting }
 import ./planets { Planet }
@@ -90,22 +90,23 @@ pub fn reverse_wheel() {
 pub action call_fixer() {
   skip if running
 
-  (race, favorite) = (@orrery.race, @chosen)
-  var search = Search(race, favorite)
-  while @orrery.race == race {
+  var search = Search(@orrery.race, @chosen)
+  while @orrery.race == search.untouched {
     match search.work() {
       :searching => await sleep(1ms)
-      :found => return carry_out(search.plan(), favorite)
+      :found => return carry_out(search)
       :gave_up =>
         return toasts.show("The fixer can't find a way in time. Ask again after the bell.")
     }
   }
 }
 
-fn carry_out(plan: [Tweak], favorite: Planet) {
-  for tweak in plan { adjust(tweak.planet, tweak.to) }
+fn carry_out(search: Search) {
+  proved require search.has_found()
+
+  plan = @realm.carry_out(search)
   if plan.is_empty() {
-    toasts.show("{favorite.title} is going to win already. The fixer keeps the fee.")
+    toasts.show("{search.favorite.title} is going to win already. The fixer keeps the fee.")
   } else {
     report = plan.map(tweak => tweak.sentence()).join(" ")
     toasts.show("Nobody saw a thing. {report}", duration: 8s)
