@@ -32,6 +32,9 @@ fn check_marks(tab: BrowserTab, voter: Planet, row: [Int], choice: Planet?) {
   for rival in Planet.all.filter(planet => planet != voter) {
     tube = "[data-tubes={voter.name}] rect[data-for={rival.name}]"
     expect number_in(tab, tube, "height") == F64(row[Int(rival)]) / 4.0
+    expect tab.attribute(css(tube), "fill") == "{rival.color}"
+    bar = css("[data-voter={voter.name}] [data-for={rival.name}] i")
+    expect (tab.attribute(bar, "style") else "").contains("width: {row[Int(rival)]}%")
   }
 
   for mark in ["[data-voter={voter.name}] .vote", "[data-tubes={voter.name}] circle"] {
@@ -60,6 +63,19 @@ test "the votes follow the gauges that are shown, which the bell then empties" {
   _ = recount(tab)
   wait(2s)
   expect transform_of(tab, on_sheet(leader.name)) == [0.0, 0.0]
+}
+
+test "each gauge and each count of votes is under the right names" {
+  tab = open_page()
+  names: List<Text> = ["Cinder", "Vesper", "Moss", "Bombast", "Duchess", "Rime"]
+  expect tab.texts(css("th[scope=col]"))[1..] == names
+  expect Planet.all.flat_map(voter => tab.texts(css("[data-voter={voter.name}] th"))) == names
+  expect Planet.all.flat_map(voter => tab.texts(css("{on_sheet(voter.name)} text"))) == names
+  for i, candidate in Planet.all {
+    column = "td:nth-child({i + 2})"
+    expect tab.count(css("{column} .gauge[data-for={candidate.name}]")) == 5
+    expect tab.attribute(css(".votes {column}"), "data-for") == candidate.name
+  }
 }
 
 test "a dotted line joins two planets just when they're within 100 mm" {
