@@ -1,4 +1,5 @@
 import test_tabs { css, role, wait }
+import ./planets { Planet }
 import ./reading { gap, number_in, on_sheet, open_page, transform_of }
 
 with test_tabs
@@ -37,6 +38,29 @@ test "each pen's line ends at its planet, and the ruler has none" {
     place = transform_of(tab, on_sheet(pen))
     points = tab.attribute(css(".ink [data-pen={pen}]"), "points") else ""
     expect points.ends_with(" {place[0].to_fixed(1)},{place[1].to_fixed(1)} ")
+  }
+}
+
+test "between beats, a line in each pen's own color still reaches its planet" {
+  tab = open_page()
+  tab.set_frame_rate(50)
+  wait(290ms)
+  for pen in Planet.all {
+    place = transform_of(tab, on_sheet(pen.name))
+    join = tab.attribute(css("path.ink[stroke='{pen.color}']"), "d") else ""
+    expect join.ends_with("L{place[0]} {place[1]}")
+      and not join.starts_with("M{place[0]} {place[1]}")
+    expect tab.attribute(css(".ink [data-pen={pen.name}]"), "stroke") == "{pen.color}"
+  }
+}
+
+test "the crown travels with the winner on its way to the middle" {
+  tab = open_page()
+  wait(15.25s)
+  for _ in 0..3 {
+    place = transform_of(tab, on_sheet("bombast"))
+    expect place != [0.0, 0.0] and transform_of(tab, "#throne") == place
+    wait(1s)
   }
 }
 

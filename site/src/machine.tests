@@ -36,3 +36,15 @@ test "it makes no difference how the time is cut up" (setting: Setting, first: u
   in_one.run(Int(first) + second)
   expect in_two == in_one
 }
+
+test "a planet is where its arm points, to within a hair, however long the machine has run" (
+  setting: Setting,
+  cycles: u32,
+  ms: u16,
+) {
+  tip = Arm(setting).after(Int(cycles) * cycle_ms + ms).tip()
+  turns = F64(setting.gear) * F64(ms) / 37_000.0
+  angle = (if setting.is_reversed { -360.0 * turns } else { 360.0 * turns }).to_radians()
+  expect F64(tip.x).is_near(100.0 * F64(setting.length) * angle.cos(), 0.501)
+  expect F64(tip.y).is_near(100.0 * F64(setting.length) * angle.sin(), 0.501)
+}

@@ -50,3 +50,16 @@ test "no planet leaps across the sheet, through any tinkering and two elections"
     }
   }
 }
+
+// A jolt of a few millimeters would pass for ordinary motion in a longer step.
+test "a procession starts and ends without a jolt, from one millisecond to the next" {
+  var orrery = Orrery(Machine())
+  for _ in 0..3 {
+    while orrery.race.ms_to_bell() > 50 { _ = orrery.run(50) }
+    for _ in 0..3100 {
+      before = orrery.axle()
+      _ = orrery.run(1)
+      expect squared_distance(before, orrery.axle()) < 80 * 80
+    }
+  }
+}
