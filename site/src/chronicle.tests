@@ -1,4 +1,4 @@
-import ./machine { Machine, Setting }
+import ./machine { Arm, Machine, Setting }
 
 fn chronicle_after(seconds: Int, frame_ms: Int = 1000) -> Chronicle {
   var orrery = Orrery(Machine()), chronicle = Chronicle()
@@ -45,6 +45,38 @@ test "a ruler who wins time after time has a promise and a closed flower for eac
     for pen in Planet.all.filter(planet => some(planet) != reign.ruler) {
       trail = reign.flower.trail(pen)
       expect trail.is_closed() and trail.points.words().list().size == 741
+    }
+  }
+}
+
+// Where a planet is in millimeters, if its arm began pointing right. This shares no code with the
+// page.
+fn plain_place(setting: Setting, ms: Int) -> (F64, F64) {
+  turns = F64(setting.gear) * F64(ms) / if setting.is_reversed { -37_000.0 } else { 37_000.0 }
+  angle = (360.0 * turns).to_radians()
+  (F64(setting.length) * angle.cos(), F64(setting.length) * angle.sin())
+}
+
+test "on any machine, each pen draws its planet's orbit as the ruler sees it" (
+  settings: [Setting; 6],
+) {
+  set_time_limit(2m)
+  var machine = Machine()
+  for i, setting in settings { machine.arms[i] = Arm(setting) }
+  var orrery = Orrery(machine), chronicle = Chronicle()
+  chronicle.follow(edit orrery, 80_000)
+  reign = chronicle.past[1]
+  ruler = reign.ruler else panic("only the first reign is the Sun's")
+  expect reign.flower.trail(ruler).points == ""
+  for pen in Planet.all.filter(planet => planet != ruler) {
+    points = reign.flower.trail(pen).points.words().list()
+    expect points.size == 741 and reign.flower.trail(pen).is_closed()
+    for beat, point in points {
+      place = plain_place(settings[Int(pen)], 43_000 + 50 * beat)
+      throne = plain_place(settings[Int(ruler)], 43_000 + 50 * beat)
+      drawn = point.split(',').list().filter_map(number => number.to_float())
+      expect drawn[0].is_near(place.0 - throne.0, 0.061)
+        and drawn[1].is_near(place.1 - throne.1, 0.061)
     }
   }
 }

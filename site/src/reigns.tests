@@ -1,11 +1,25 @@
 import test_tabs { BrowserTab, becomes_true, css, role, wait }
-import ./reading { open_page }
+import ./reading { on_sheet, open_page, transform_of }
 
 with test_tabs
 
 fn hurry_to_bell(tab: BrowserTab) {
   tab.click("Hurry")
   expect becomes_true(10s, () => tab.attribute("Hurry", "aria-pressed") == "false")
+}
+
+// How far from the middle the enlarged flower reaches, going by the lines that are drawn.
+fn reach_of_enlargement(tab: BrowserTab) -> F64 {
+  var reach = 0.0
+  for pen in Planet.all {
+    points = tab.attribute(css("dialog [data-pen={pen.name}]"), "points") else ""
+    for point in points.words() {
+      numbers = point.split(',').list().filter_map(number => number.to_float())
+      reach = max(reach, numbers[0].hypot(numbers[1]))
+    }
+  }
+
+  reach
 }
 
 test "before the first bell there are no flowers, and nobody has been crowned" {
@@ -77,4 +91,41 @@ test "a ruler who wins again has a new promise, and a flower that's washed where
   saved = tab.downloads()[0].text()
   expect saved.contains("fill='none' stroke='{Planet.rime.color}'")
   expect saved.contains("fill='{Planet.cinder.color}' stroke='{Planet.cinder.color}'")
+}
+
+test "the flower that's clicked is the one that's enlarged, and it fits its frame and its file" {
+  set_time_limit(2m)
+  tab = open_page()
+  for _ in 0..2 { hurry_to_bell(tab) }
+  for (figure, reach) in [("Fig. 1 · The Old Sun", 250.0), ("Fig. 2 · Bombast", 430.0)] {
+    tab.click("Enlarge {figure}")
+    expect tab.texts(css("dialog h3")) == [figure] and reach_of_enlargement(tab).is_near(reach, 0.2)
+    frame = tab.attribute(css("dialog .pressing"), "viewBox") else ""
+    edges = frame.words().list().filter_map(word => word.to_float()?.round())
+    half = reach + 8.0
+    expect edges == [-half, -half, 2.0 * half, 2.0 * half]
+
+    // The file's dial has a radius of 480.
+    tab.click("Save as SVG")
+    saved = tab.downloads().last()?.text() else ""
+    scale = saved.cut_text("scale(").1?.cut(')').0.to_float() else panic("the file has no scale")
+    expect (scale * reach).is_near(450.0, 0.5)
+    tab.click("Close")
+  }
+}
+
+test "with the fixer's help, all six are crowned in turn" {
+  set_time_limit(4m)
+  tab = open_page()
+  for crowned, planet in Planet.all {
+    expect tab.is_visible("{crowned} of 6") and tab.has_text(css(".honors"), "Crown all six")
+    tab.click(role(:tab, planet.title))
+    tab.click("Call the fixer for {planet.title}")
+    hurry_to_bell(tab)
+    wait(3.25s)
+    expect tab.texts(css(".ruler")) == [planet.title]
+    expect transform_of(tab, on_sheet(planet.name)) == [0.0, 0.0]
+  }
+
+  expect tab.has_text(css(".honors"), "Maker of suns!") and tab.count(css(".gallery li")) == 6
 }
