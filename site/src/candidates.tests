@@ -60,3 +60,25 @@ test "once a planet rules, a drag is measured from where the axle has swung to" 
   tab.pointer_up()
   expect tab.texts(css("[role=tab][aria-selected=true], #length")) == ["Bombast", "90 mm"]
 }
+
+test "a drag is given up when the window is left, and the clock goes on" {
+  set_time_limit(2m)
+  tab = open_page()
+  point_along_bombast(tab, 180.0)
+  tab.pointer_down()
+  point_along_bombast(tab, 230.0)
+  expect tab.texts(css("#length")) == ["230 mm"]
+  tab.hide()
+  tab.show()
+  wait(2.5s)
+  expect tab.texts(css("[role=timer], #length")) == ["Bell in 13 s", "180 mm"]
+}
+
+test "only the main button seizes a planet" {
+  set_time_limit(2m)
+  tab = open_page()
+  tab.right_click(css(on_sheet("bombast")))
+  expect tab.texts(css("[role=tab][aria-selected=true]")) == ["Rime"]
+  tab.click(css(on_sheet("bombast")))
+  expect tab.texts(css("[role=tab][aria-selected=true]")) == ["Bombast"]
+}

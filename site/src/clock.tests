@@ -27,6 +27,16 @@ test "hurrying lasts just until the bell" {
   expect tab.texts(role(:timer)) == ["Bell in 38 s"] and transform_of(tab, ".hand") == [18.0]
 }
 
+test "a second press of Hurry slows the machine again" {
+  tab = open_page()
+  wait(500ms)
+  tab.click("Hurry")
+  wait(1s)
+  tab.click("Hurry")
+  wait(1s)
+  expect tab.texts(role(:timer)) == ["Bell in 9 s"]
+}
+
 test "no election is held while the tab is hidden" {
   tab = open_page()
   tab.hide()

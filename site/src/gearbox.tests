@@ -25,6 +25,17 @@ test "a gear with twice the teeth turns the arm twice as fast" {
   expect tab.attribute(css(".train[data-planet=rime] > :last-child path"), "data-teeth") == "40"
 }
 
+test "an arm's wheel on the axle turns with it" {
+  tab = open_page()
+  for _ in 0..3 {
+    wait(1s)
+    wheel = transform_of(tab, ".train[data-planet=rime] > :first-child")[2]
+    bearing = transform_of(tab, ".train[data-planet=rime]")[0]
+    arm = transform_of(tab, ".arm[data-planet=rime]")[0]
+    expect (bearing + wheel).floor_mod(360.0).is_near(arm, 0.02)
+  }
+}
+
 test "reversing a wheel twice sends it the way that it was going" {
   tab = open_page()
   tab.click("Reverse")

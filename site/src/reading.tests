@@ -14,7 +14,7 @@ pub fn open_page() -> BrowserTab {
 pub fn transform_of(tab: BrowserTab, selector: Str) -> List<F64> {
   transform = tab.attribute(css(selector), "transform") else panic("{selector} has no transform")
   (_, some(rest)) = transform.cut('(') else panic("the transform has another form")
-  rest.replace(")", "").words().list().filter_map(word => word.to_float())
+  rest.replace(")", "").replace("(", " ").words().list().filter_map(word => word.to_float())
 }
 
 pub fn on_sheet(planet: Str) -> Text { ".candidate[data-planet={planet}]" }

@@ -16,6 +16,31 @@ test "unrigging restores every arm's setting, and moves no planet" {
   expect tab.is_visible("250 mm")
 }
 
+test "unrigging leaves out no planet" {
+  tab = open_page()
+  settings = css(".tray [aria-pressed=true], #length, #direction")
+  var makers = List<List<Text>>()
+  for _ in 0..6 {
+    makers.push(tab.texts(settings))
+    for key in ["g", "r", "n"] { tab.press(key) }
+  }
+
+  expect tab.texts(settings) != makers[0]
+  tab.click("Unrig")
+  for setting in makers {
+    expect tab.texts(settings) == setting
+    tab.press("n")
+  }
+}
+
+test "the key for the next gear goes through the whole tray" {
+  tab = open_page()
+  for teeth in [16, 20, 28, 32, 40, 48, 8, 12] {
+    tab.press("g")
+    expect tab.texts(css(".tray [aria-pressed=true]")) == ["{teeth}"]
+  }
+}
+
 test "the keys that the rules list work the machine" {
   tab = open_page()
   tab.click("Rules")
