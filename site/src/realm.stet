@@ -18,6 +18,12 @@ pub type Realm {
   claim @chronicle.current.ruler == @orrery.ruler
   // The forecast is never out of date.
   claim @orrery.race.is_heading_for(@forecast)
+  // Nothing loses or alters a reign that's over.
+  claim every method {
+    every i, reign in old @chronicle.past {
+      i < @chronicle.past.size and identical(@chronicle.past[i], reign)
+    }
+  }
 
 pub fn Realm.new(machine: Machine) -> Realm {
   orrery = Orrery(machine)
@@ -29,6 +35,7 @@ pub fn Realm.advance(edit self, ms: Int) {
   spec reign = old @chronicle.past.size
   claim @orrery.race.elapsed_ms == ms_since_bell % term_ms
   claim @chronicle.past.size == reign + ms_since_bell / term_ms
+  claim @orrery.race.machine.has_run(old @orrery.race.machine, max(ms, 0))
 
   // The forecast stands until the bell, and then comes true.
   claim if ms_since_bell < term_ms {
