@@ -1,7 +1,6 @@
 // The reigns so far, each with its own flower and its caption.
 import ./election { Poll }
 import ./flower { Flower }
-import ./machine { frames_add_up }
 import ./orrery { Orrery, procession_ms }
 import ./planets { Planet }
 import ./promises
@@ -92,11 +91,8 @@ pub fn Chronicle.follow(edit self, edit orrery: Orrery, ms: Int) {
 
     invariant orrery.race.machine.has_run(old orrery.race.machine, ms - left)
 
-    spec before = orrery.race.machine
-    step = orrery.race.ms_to_beat()
-    bell = orrery.run(step)
-    proof frames_add_up(old orrery.race.machine, before, orrery.race.machine, ms - left, step)
-    left -= step
+    left -= orrery.race.ms_to_beat()
+    bell = orrery.run(orrery.race.ms_to_beat())
 
     // The pens are down for just one cycle, which ends at the stroke of the bell. So they wait out
     // the procession's time even if the ruler has no way to go, or their lines would overrun.

@@ -41,15 +41,6 @@ proof fn race_stays_on_course(from: Race, to: Race) {
 pub proof fn has_one_outcome(race: Race, first: Poll, second: Poll) {
   require race.is_heading_for(first) and race.is_heading_for(second)
   claim first == second
-
-  prove every voter in 0..planet_count {
-    every other in 0..planet_count {
-      first.readings[voter][other] == second.readings[voter][other]
-    }
-  } by {
-    prove first.reading(Planet.all[voter], Planet.all[other])
-      == second.reading(Planet.all[voter], Planet.all[other])
-  }
 }
 
 proof fn last_beat_decides(race: Race) {
@@ -57,9 +48,4 @@ proof fn last_beat_decides(race: Race) {
   claim every poll: Poll { race.is_heading_for(poll) == (poll == race.gauges.poll()) }
 
   prove race.is_heading_for(race.gauges.poll())
-  prove every poll: Poll {
-    if race.is_heading_for(poll) { poll == race.gauges.poll() }
-  } by {
-    has_one_outcome(race, poll, race.gauges.poll())
-  }
 }

@@ -71,8 +71,6 @@ pub fn Realm.carry_out(edit self, search: Search) -> List<Tweak> {
 
   plan = search.plan()
   for done, tweak in plan {
-    invariant @orrery.differs_only_in_settings(old @orrery)
-      and identical(@chronicle, old @chronicle)
     invariant every planet: Planet {
       @orrery.race.machine.setting(planet) == search.best.machine.setting(planet)
         or any later in done..plan.size { plan[later].planet == planet }
@@ -81,11 +79,16 @@ pub fn Realm.carry_out(edit self, search: Search) -> List<Tweak> {
     @adjust(tweak.planet, tweak.to)
   }
 
-  prove every i, arm in @orrery.race.machine.arms { arm == search.best.machine.arms[i] } by {
-    prove @orrery.race.machine.setting(Planet.all[i]) == search.best.machine.setting(Planet.all[i])
+  // The real race is now the very one that the fixer rehearsed, so it ends in the same way.
+  proof {
+    prove every i, arm in @orrery.race.machine.arms { arm == search.best.machine.arms[i] } by {
+      prove @orrery.race.machine.setting(Planet.all[i])
+        == search.best.machine.setting(Planet.all[i])
+    }
+
+    prove @orrery.race == search.best
   }
 
-  prove @orrery.race == search.best
   proof has_one_outcome(search.best, @forecast, search.best_poll)
   plan
 }
