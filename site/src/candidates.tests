@@ -82,3 +82,20 @@ test "only the main button seizes a planet" {
   tab.click(css(on_sheet("bombast")))
   expect tab.texts(css("[role=tab][aria-selected=true]")) == ["Bombast"]
 }
+
+// Presses a point of the sheet, and returns the name of the planet that's then chosen.
+fn seized_at(tab: BrowserTab, x: F64, y: F64) -> Text {
+  tab.point_at(css(".drawing"), x, y)
+  tab.pointer_down()
+  tab.pointer_up()
+  tab.texts(css("[role=tab][aria-selected=true]"))[0]
+}
+
+test "a press on Bombast seizes Bombast, though Duchess is passing" {
+  set_time_limit(2m)
+  tab = open_page()
+  wait(1.25s)
+  expect gap(tab, on_sheet("bombast"), on_sheet("duchess")) < 37.0
+  place = transform_of(tab, on_sheet("bombast"))
+  expect seized_at(tab, place[0], place[1]) == "Bombast"
+}
