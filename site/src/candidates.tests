@@ -99,3 +99,43 @@ test "a press on Bombast seizes Bombast, though Duchess is passing" {
   place = transform_of(tab, on_sheet("bombast"))
   expect seized_at(tab, place[0], place[1]) == "Bombast"
 }
+
+// The planets whose rims come within so many millimeters of a point, going by the drawing.
+fn planets_within(margin: F64, places: [List<F64>], x: F64, y: F64) -> List<Planet> {
+  Planet.all.filter(planet => {
+    place = places[Int(planet)]
+    (place[0] - x).hypot(place[1] - y) < planet.radius + margin
+  })
+}
+
+test "in every close pass, a press on a planet or just beside it seizes that planet" {
+  set_time_limit(4m)
+  tab = open_page()
+  if each(false, true) {
+    tab.click("Hurry")
+    wait(4s)
+  }
+
+  var pressed = Set<Planet>()
+  for _ in 0..36 {
+    wait(250ms)
+    places = Planet.all.map(planet => transform_of(tab, on_sheet(planet.name)))
+    for i, planet in Planet.all {
+      for other in places {
+        (across, down) = (other[0] - places[i][0], other[1] - places[i][1])
+        if not (0.0 < across.hypot(down) < 60.0) { continue }
+
+        // These are just inside and just outside the rim, on the side that faces the other planet.
+        for past_rim in [-3.0, 3.0] {
+          share = (planet.radius + past_rim) / across.hypot(down)
+          (x, y) = (places[i][0] + share * across, places[i][1] + share * down)
+          if planets_within(past_rim + 4.0, places, x, y) != [planet] { continue }
+          expect seized_at(tab, x, y) == planet.title
+          pressed.add(planet)
+        }
+      }
+    }
+  }
+
+  expect pressed.size == 6
+}
