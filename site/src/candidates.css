@@ -15,7 +15,7 @@
   text-transform: uppercase;
 }
 
-.candidate { cursor: grab; }
-.candidate:active { cursor: grabbing; }
+.planets { cursor: grab; }
+.planets:active { cursor: grabbing; }
 .handle { fill: transparent; }
-.candidate:hover .handle { fill: #ffffff18; }
+.planets:hover .aimed-at { fill: #ffffff18; }

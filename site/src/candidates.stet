@@ -2,8 +2,9 @@
 import page
 import ./bodies { Body }
 import ./drafting { line_between, moved_to }
-import ./geometry { to_mm }
+import ./geometry { Point, mm_between }
 import ./goodwill { closeness }
+import ./grip { planet_at }
 import ./planets { Planet }
 import ./session
 import ./sheet
@@ -21,7 +22,7 @@ pub view Candidates() {
   for i, planet in Planet.all key i {
     for other in Planet.all[..i] { <Handshake first={other} second={planet}/> }
   }
-  for planet in Planet.all { <Candidate planet={planet}/> }
+  <Planets/>
 }
 
 view Handshake(first: Planet, second: Planet) {
@@ -36,38 +37,58 @@ view Handshake(first: Planet, second: Planet) {
   }
 }
 
-view Candidate(planet: Planet) {
+// Handles and names overlap in a close pass, so it's where a press lands that says which planet
+// it's for, and not which element it hits.
+view Planets() {
+  var pointer = Point {}
+  live aimed_at = planet_at(@pointer, Planet.all.map(planet => session.orrery.place(planet)))
+
+  fn seize(event: PointerEvent) {
+    if event.button != 0 { return }
+
+    // Otherwise the same drag would also pan the sheet.
+    event.stop_propagation()
+    @pointer = place_on_sheet(event)
+    session.seize(@aimed_at, event.id, mm_between(@pointer, session.orrery.axle()))
+  }
+
+  fn follow(event: PointerEvent) {
+    @pointer = place_on_sheet(event)
+    session.pull(event.id, mm_between(@pointer, session.orrery.axle()))
+  }
+
+  <g
+    class="planets"
+    on.pointerdown={seize(event)}
+    on.pointermove={follow(event)}
+    on.pointerup={session.let_go(event.id)}
+    on.pointercancel={session.cancel_pull()}
+  >
+    for planet in Planet.all {
+      <Candidate planet={planet} is_aimed_at={planet == (session.in_hand else @aimed_at)}/>
+    }
+  </g>
+}
+
+view Candidate(planet: Planet, is_aimed_at: Bool) {
   <g
     class="candidate"
     data-planet={planet.name}
     style.color={planet.color}
     transform={moved_to(session.orrery.place(planet))}
-    on.pointerdown={seize(planet, event)}
-    on.pointermove={session.pull(event.id, mm_from_axle(event))}
-    on.pointerup={session.let_go(event.id)}
-    on.pointercancel={session.cancel_pull()}
   >
-    <circle class="handle" r="38"/>
+    <circle class="handle" class.aimed-at={is_aimed_at} r="38"/>
     <Body planet={planet}/>
     <text y={planet.radius + 19.0}>{planet.title}</text>
   </g>
 }
 
-fn seize(planet: Planet, event: PointerEvent) {
-  if event.button != 0 { return }
-
-  // Otherwise the same drag would also pan the sheet.
-  event.stop_propagation()
-  session.seize(planet, event.id, mm_from_axle(event))
-}
-
-fn mm_from_axle(event: PointerEvent) -> F64 {
+fn place_on_sheet(event: PointerEvent) -> Point {
   box = page.rect(".drawing") else panic("the planets are always on the sheet")
   mm_per_pixel = 2.0 * sheet.half_width / min(box.width, box.height)
-  axle = session.orrery.axle()
   x = (event.client_x - box.x - box.width / 2.0) * mm_per_pixel
   y = (event.client_y - box.y - box.height / 2.0) * mm_per_pixel
-  (x - to_mm(axle.x)).hypot(y - to_mm(axle.y))
+  Point.from_mm(x, y)
 }
 
 // A voter carries a tube for each of its rivals, with a bead over the one that has its vote.

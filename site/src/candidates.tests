@@ -98,6 +98,7 @@ test "a press on Bombast seizes Bombast, though Duchess is passing" {
   expect gap(tab, on_sheet("bombast"), on_sheet("duchess")) < 37.0
   place = transform_of(tab, on_sheet("bombast"))
   expect seized_at(tab, place[0], place[1]) == "Bombast"
+  expect tab.attribute(css(".candidate:has(.aimed-at)"), "data-planet") == "bombast"
 }
 
 // The planets whose rims come within so many millimeters of a point, going by the drawing.

@@ -9,6 +9,10 @@ pub fn Point.polar(hairs: Int, degrees: F64) -> Point {
   Point { x: nearest_hair(F64(hairs) * angle.cos()), y: nearest_hair(F64(hairs) * angle.sin()) }
 }
 
+pub fn Point.from_mm(x: F64, y: F64) -> Point {
+  Point { x: nearest_hair(x * F64(hairs_per_mm)), y: nearest_hair(y * F64(hairs_per_mm)) }
+}
+
 fn nearest_hair(hairs: F64) -> Int { hairs.round().to_int_clamped() }
 
 // Where this point is for someone who takes `center` to be the middle of everything.
@@ -21,6 +25,8 @@ pub fn squared_distance(a: Point, b: Point) -> Int {
 }
 
 pub fn to_mm(hairs: Int) -> F64 { F64(hairs) / F64(hairs_per_mm) }
+
+pub fn mm_between(a: Point, b: Point) -> F64 { to_mm(a.x - b.x).hypot(to_mm(a.y - b.y)) }
 
 expect Point.polar(200, 90.0) == Point { x: 0, y: 200 }
 expect squared_distance(Point { x: 1, y: -2 }, Point { x: 4, y: 2 }) == 25

@@ -33,6 +33,7 @@ pub live orrery = @realm.orrery
 pub live chronicle = @realm.chronicle
 pub live forecast = @realm.forecast
 pub live setting = @orrery.race.machine.setting(@chosen)
+pub live in_hand = @grip?.planet
 pub live past = @chronicle.past
 pub live poll = @orrery.race.gauges.poll()
 pub live seconds_to_bell = @orrery.race.ms_to_bell().ceil_div(1000)
