@@ -140,3 +140,17 @@ test "in every close pass, a press on a planet or just beside it seizes that pla
 
   expect pressed.size == 6
 }
+
+test "a hand that rests on Rime doesn't undo what the fixer has done for it" {
+  set_time_limit(2m)
+  tab = open_page()
+  rime = transform_of(tab, on_sheet("rime"))
+  tab.point_at(css(".drawing"), rime[0], rime[1])
+  tab.pointer_down()
+  tab.press("f")
+  wait(100ms)
+  expect tab.texts(css("#length, .forecast b")) == ["85 mm", "Rime"]
+  tab.point_at(css(".drawing"), rime[0] + 1.0, rime[1])
+  tab.pointer_up()
+  expect tab.texts(css("#length, .forecast b")) == ["85 mm", "Rime"]
+}
