@@ -154,3 +154,42 @@ test "a hand that rests on Rime doesn't undo what the fixer has done for it" {
   tab.pointer_up()
   expect tab.texts(css("#length, .forecast b")) == ["85 mm", "Rime"]
 }
+
+type Meddler = fixer | unrig | slider | gear | wheel
+
+fn meddle(tab: BrowserTab, meddler: Meddler) {
+  match meddler {
+    :fixer => tab.press("f")
+    :unrig => tab.press_in("Unrig", "enter")
+    :slider => tab.press_in("Arm", "home")
+    :gear => tab.press("g")
+    :wheel => tab.press("r")
+  }
+
+  wait(100ms)
+}
+
+test "whatever another control sets during a drag stays set, however the drag ends" {
+  set_time_limit(2m)
+  tab = open_page()
+  point_along_bombast(tab, 180.0)
+  tab.pointer_down()
+  point_along_bombast(tab, 240.0)
+  shown = css(".tray [aria-pressed=true], #length, #direction")
+  before = tab.texts(shown)
+  meddler = Meddler.all[each(0..5)]
+  meddle(tab, meddler)
+  meddled = tab.texts(shown)
+  expect meddled != before
+  is_interrupted = each(false, true)
+  if is_interrupted {
+    tab.hide()
+    tab.show()
+  } else {
+    point_along_bombast(tab, 241.0)
+    tab.pointer_up()
+  }
+
+  for i, text in tab.texts(shown) { expect meddled[i] == before[i] or text == meddled[i] }
+  if meddler == :fixer { expect tab.texts(css(".forecast b")) == ["Bombast"] }
+}
