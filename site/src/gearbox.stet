@@ -81,7 +81,7 @@ view ArmSlider() {
       max={longest_arm}
       step={notch_mm}
       value={session.setting.length}
-      on.input={session.stretch_arm(session.chosen, value)}
+      on.input={session.stretch_arm(value)}
     />
     <span class="value" id="length">"{session.setting.length} mm"</span>
   </div>

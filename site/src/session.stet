@@ -27,6 +27,7 @@ var realm = Realm(Machine())
 // The planet whose arm the controls work on.
 pub var chosen = Planet.rime
 
+// A drag goes on setting its arm's length, so whatever else sets lengths has to end it.
 var grip: Grip? = none
 
 pub live orrery = @realm.orrery
@@ -70,20 +71,24 @@ pub fn toggle_hurry() {
 
 pub fn choose(planet: Planet) { @chosen = planet }
 
-pub fn adjust(planet: Planet, to: Setting) { @realm.adjust(planet, to) }
-
 pub fn unrig() {
-  for planet in Planet.all { adjust(planet, Machine().setting(planet)) }
+  @grip = none
+  for planet in Planet.all { @realm.adjust(planet, Machine().setting(planet)) }
 }
 
-pub fn swap_gear(gear: Gear) { adjust(@chosen, Setting { ..@setting, gear }) }
+pub fn swap_gear(gear: Gear) { @realm.adjust(@chosen, Setting { ..@setting, gear }) }
 
-pub fn stretch_arm(planet: Planet, length: Length) {
-  adjust(planet, Setting { ..@orrery.race.machine.setting(planet), length })
+pub fn stretch_arm(length: Length) {
+  @grip = none
+  set_length(@chosen, length)
+}
+
+fn set_length(planet: Planet, length: Length) {
+  @realm.adjust(planet, Setting { ..@orrery.race.machine.setting(planet), length })
 }
 
 pub fn reverse_wheel() {
-  adjust(@chosen, Setting { ..@setting, is_reversed: not @setting.is_reversed })
+  @realm.adjust(@chosen, Setting { ..@setting, is_reversed: not @setting.is_reversed })
 }
 
 // A plan only suits the moment that it was made for. So the clock stops during the search, and the
@@ -105,6 +110,7 @@ pub action call_fixer() {
 fn carry_out(search: Search) {
   proved require search.has_found()
 
+  @grip = none
   plan = @realm.carry_out(search)
   if plan.is_empty() {
     toasts.show("{search.favorite.title} is going to win already. The fixer keeps the fee.")
@@ -123,7 +129,7 @@ pub fn seize(planet: Planet, pointer: Int, radius_mm: F64) {
 
 pub fn pull(pointer: Int, radius_mm: F64) {
   held = @grip else return
-  if held.pointer == pointer { stretch_arm(held.planet, held.length_at(radius_mm)) }
+  if held.pointer == pointer { set_length(held.planet, held.length_at(radius_mm)) }
 }
 
 pub fn let_go(pointer: Int) {
@@ -132,7 +138,7 @@ pub fn let_go(pointer: Int) {
 
 // A drag that's interrupted leaves the arm as it was.
 pub fn cancel_pull() {
-  if @grip.take() is some(held) { stretch_arm(held.planet, held.length) }
+  if @grip.take() is some(held) { set_length(held.planet, held.length) }
 }
 
 // A button that's released in another window may never be reported.
