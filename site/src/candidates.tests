@@ -193,3 +193,14 @@ test "whatever another control sets during a drag stays set, however the drag en
   for i, text in tab.texts(shown) { expect meddled[i] == before[i] or text == meddled[i] }
   if meddler == :fixer { expect tab.texts(css(".forecast b")) == ["Bombast"] }
 }
+
+test "a click that slips by two pixels only chooses the planet" {
+  set_time_limit(2m)
+  tab = open_page()
+  tab.resize(1280, 720)
+  point_along_bombast(tab, 180.0)
+  tab.pointer_down()
+  point_along_bombast(tab, 183.2)
+  tab.pointer_up()
+  expect tab.texts(css("[role=tab][aria-selected=true], #length")) == ["Bombast", "180 mm"]
+}
