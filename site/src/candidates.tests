@@ -204,3 +204,24 @@ test "a click that slips by two pixels only chooses the planet" {
   tab.pointer_up()
   expect tab.texts(css("[role=tab][aria-selected=true], #length")) == ["Bombast", "180 mm"]
 }
+
+test "at any size and zoom, a press becomes a drag after a few pixels, and can then reach every notch" {
+  set_time_limit(2m)
+  tab = open_page()
+  (width, height, zooms) = each((360, 740, 0), (1280, 720, 0), (1280, 720, 1))
+  tab.resize(width, height)
+  for _ in 0..zooms { tab.click("Zoom in") }
+  point_along_bombast(tab, 180.0)
+  box = tab.bounding_box(css(".drawing"))
+  mm_per_pixel = 1090.0 / min(box.width, box.height)
+  tab.pointer_down()
+  for pixels in [1.0, -2.0, 4.0, -4.0, 7.0] {
+    point_along_bombast(tab, 180.0 + pixels * mm_per_pixel)
+    expect (tab.value("Arm") == "180") == (pixels < 7.0)
+  }
+
+  for mm in [185, 180, 175] {
+    point_along_bombast(tab, F64(mm))
+    expect tab.value("Arm") == "{mm}"
+  }
+}
