@@ -9,6 +9,9 @@ import ./planets { Planet }
 import ./session
 import ./sheet
 
+// A press that strays no further than this is only a click.
+const slack_pixels = 5.0
+
 const tube_width = 7.0
 const tube_height = 25.0
 
@@ -49,7 +52,8 @@ view Planets() {
     // Otherwise the same drag would also pan the sheet.
     event.stop_propagation()
     @pointer = place_on_sheet(event)
-    session.seize(@aimed_at, event.id, mm_between(@pointer, session.orrery.axle()))
+    radius_mm = mm_between(@pointer, session.orrery.axle())
+    session.seize(@aimed_at, event.id, radius_mm, slack_pixels * mm_per_pixel(sheet_box()))
   }
 
   fn follow(event: PointerEvent) {
@@ -83,11 +87,16 @@ view Candidate(planet: Planet, is_aimed_at: Bool) {
   </g>
 }
 
+fn sheet_box() -> page.Rect {
+  page.rect(".drawing") else panic("the planets are always on the sheet")
+}
+
+fn mm_per_pixel(box: page.Rect) -> F64 { 2.0 * sheet.half_width / min(box.width, box.height) }
+
 fn place_on_sheet(event: PointerEvent) -> Point {
-  box = page.rect(".drawing") else panic("the planets are always on the sheet")
-  mm_per_pixel = 2.0 * sheet.half_width / min(box.width, box.height)
-  x = (event.client_x - box.x - box.width / 2.0) * mm_per_pixel
-  y = (event.client_y - box.y - box.height / 2.0) * mm_per_pixel
+  box = sheet_box()
+  x = (event.client_x - box.x - box.width / 2.0) * mm_per_pixel(box)
+  y = (event.client_y - box.y - box.height / 2.0) * mm_per_pixel(box)
   Point.from_mm(x, y)
 }
 

@@ -121,15 +121,18 @@ fn carry_out(search: Search) {
 }
 
 // A hand on a planet stops the clockwork, or the planet would be carried out from under it.
-pub fn seize(planet: Planet, pointer: Int, radius_mm: F64) {
+pub fn seize(planet: Planet, pointer: Int, radius_mm: F64, slack_mm: F64) {
   if @grip is not none { return }
   choose(planet)
-  @grip = Grip { planet, pointer, length: @setting.length, radius_mm }
+  @grip = Grip { planet, pointer, length: @setting.length, radius_mm, slack_mm }
 }
 
 pub fn pull(pointer: Int, radius_mm: F64) {
-  held = @grip else return
-  if held.pointer == pointer { set_length(held.planet, held.length_at(radius_mm)) }
+  var held = @grip else return
+  if held.pointer != pointer { return }
+  length = held.move_to(radius_mm)
+  set_length(held.planet, length)
+  @grip = held
 }
 
 pub fn let_go(pointer: Int) {
