@@ -225,3 +225,16 @@ test "at any size and zoom, a press becomes a drag after a few pixels, and can t
     expect tab.value("Arm") == "{mm}"
   }
 }
+
+test "a second drag of a paused planet sends it to where it's dropped" {
+  set_time_limit(2m)
+  tab = open_page()
+  tab.click("Pause")
+  for mm in [100, 220] {
+    point_along_bombast(tab, 180.0)
+    tab.pointer_down()
+    point_along_bombast(tab, F64(mm))
+    tab.pointer_up()
+    expect tab.value("Arm") == "{mm}"
+  }
+}
