@@ -238,3 +238,24 @@ test "a second drag of a paused planet sends it to where it's dropped" {
     expect tab.value("Arm") == "{mm}"
   }
 }
+
+test "a planet that's caught anywhere in a slide comes to rest where it's dropped" {
+  set_time_limit(2m)
+  tab = open_page()
+  for (setting, slide_ms, dropped_at) in [
+    (60, 0, 200), (60, 750, 170), (250, 500, 180), (120, 2000, 65),
+  ] {
+    tab.type("Arm", "{setting}")
+    wait(Duration.from_ms(slide_ms))
+    rime = transform_of(tab, on_sheet("rime"))
+
+    // A click doesn't stop the slide.
+    expect seized_at(tab, rime[0], rime[1]) == "Rime" and tab.value("Arm") == "{setting}"
+    share = F64(dropped_at) / rime[0].hypot(rime[1])
+    tab.pointer_down()
+    tab.point_at(css(".drawing"), share * rime[0], share * rime[1])
+    tab.pointer_up()
+    wait(2s)
+    expect gap(tab, "#axle", on_sheet("rime")).round() == F64(dropped_at)
+  }
+}
