@@ -1,6 +1,7 @@
 // The page's state, and the clock that drives it.
 import widgets/toasts
 import ./fixer { Search }
+import ./geometry { to_mm }
 import ./grip { Grip }
 import ./machine { Gear, Length, Machine, Setting }
 import ./planets { Planet }
@@ -124,7 +125,8 @@ fn carry_out(search: Search) {
 pub fn seize(planet: Planet, pointer: Int, radius_mm: F64, slack_mm: F64) {
   if @grip is not none { return }
   choose(planet)
-  @grip = Grip { planet, pointer, length: @setting.length, radius_mm, slack_mm }
+  extent_mm = to_mm(@orrery.race.machine.arm(planet).extent)
+  @grip = Grip { planet, pointer, length: @setting.length, extent_mm, radius_mm, slack_mm }
 }
 
 pub fn pull(pointer: Int, radius_mm: F64) {
