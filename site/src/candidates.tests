@@ -259,3 +259,15 @@ test "a planet that's caught anywhere in a slide comes to rest where it's droppe
     expect gap(tab, "#axle", on_sheet("rime")).round() == F64(dropped_at)
   }
 }
+
+test "the clock goes on if the page is never told that the button was released" {
+  set_time_limit(2m)
+  tab = open_page()
+  point_along_bombast(tab, 180.0)
+  tab.pointer_down()
+
+  // This is all that the browser sends when it next finds the mouse with no button down.
+  tab.fire_event(css(".planets"), "lostpointercapture")
+  wait(2.5s)
+  expect tab.texts(role(:timer)) == ["Bell in 13 s"]
+}
