@@ -271,3 +271,33 @@ test "the clock goes on if the page is never told that the button was released" 
   wait(2.5s)
   expect tab.texts(role(:timer)) == ["Bell in 13 s"]
 }
+
+// An event that's fired comes from the mouse.
+test "each way that a pointer can go ends its own drag, and not another's" {
+  set_time_limit(2m)
+  tab = open_blank_tab()
+  tab.add_touch_screen()
+  tab.set_frame_rate(4)
+  tab.visit("/")
+  (ending, length) =
+    each(("pointerup", "120 mm"), ("pointercancel", "180 mm"), ("lostpointercapture", "180 mm"))
+  is_by_mouse = each(true, false)
+  if is_by_mouse {
+    point_along_bombast(tab, 180.0)
+    tab.pointer_down()
+    point_along_bombast(tab, 120.0)
+  } else {
+    (from, to) = (along_bombast(180.0), along_bombast(120.0))
+    tab.finger_down(css(".drawing"), from.0, from.1)
+    tab.finger_move(css(".drawing"), to.0, to.1)
+  }
+
+  tab.fire_event(css(".planets"), ending)
+  wait(2.5s)
+  shown = tab.texts(css("[role=timer], #length"))
+  if is_by_mouse {
+    expect shown == ["Bell in 13 s", length]
+  } else {
+    expect shown == ["Bell in 15 s", "120 mm"]
+  }
+}
