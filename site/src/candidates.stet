@@ -66,7 +66,8 @@ view Planets() {
     on.pointerdown={seize(event)}
     on.pointermove={follow(event)}
     on.pointerup={session.let_go(event.id)}
-    on.pointercancel={session.cancel_pull()}
+    on.pointercancel={session.lose_pointer(event.id)}
+    on.lostpointercapture={session.lose_pointer(event.id)}
   >
     for planet in Planet.all {
       <Candidate planet={planet} is_aimed_at={planet == (session.in_hand else @aimed_at)}/>

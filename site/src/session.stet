@@ -141,8 +141,12 @@ pub fn let_go(pointer: Int) {
   if @grip?.pointer == pointer { @grip = none }
 }
 
+pub fn lose_pointer(pointer: Int) {
+  if @grip?.pointer == pointer { cancel_pull() }
+}
+
 // A drag that's interrupted leaves the arm as it was.
-pub fn cancel_pull() {
+fn cancel_pull() {
   if @grip.take() is some(held) { set_length(held.planet, held.length) }
 }
 
