@@ -66,3 +66,12 @@ test "an election goes ahead with the sound on" {
   expect tab.attribute("Sound", "aria-pressed") == "true"
     and tab.texts(css(".ruler")) == ["Bombast"]
 }
+
+test "P pauses the machine, even if it's held a moment too long" {
+  tab = open_page()
+  tab.key_down("p")
+  tab.key_repeat("p")
+  tab.key_up("p")
+  wait(5s)
+  expect tab.texts(role(:timer)) == ["Bell in 15 s"]
+}
