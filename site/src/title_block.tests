@@ -75,3 +75,19 @@ test "P pauses the machine, even if it's held a moment too long" {
   wait(5s)
   expect tab.texts(role(:timer)) == ["Bell in 15 s"]
 }
+
+test "holding any key does just what one press does" {
+  key = keys.commands[each(0..keys.commands.size)].keys
+  (untouched, tapped, held) = (open_page(), open_page(), open_page())
+  tapped.press(key)
+  held.key_down(key)
+  for _ in 0..3 {
+    wait(250ms)
+    held.key_repeat(key)
+  }
+
+  held.key_up(key)
+  wait(1s)
+  expect held.screen() == tapped.screen()
+  expect held.screen() != untouched.screen()
+}
