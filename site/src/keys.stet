@@ -18,6 +18,7 @@ var listener = shortcuts.Listener()
 
 pub fn press(event: KeyEvent) {
   order = @listener.press(event, commands) else return
+  if event.repeat { return }
   match order {
     :pause => session.toggle_pause()
     :hurry => session.toggle_hurry()
