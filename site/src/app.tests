@@ -110,3 +110,13 @@ test "Cinder and Duchess keep their distance all through an election and its pro
     expect gap(tab, on_sheet("cinder"), on_sheet("duchess")).is_near(181.37, 0.03)
   }
 }
+
+test "in a narrow window, tabbing back to the slider brings it out from under the sheet" {
+  set_time_limit(2m)
+  tab = open_page()
+  tab.resize(700, 900)
+  tab.focus("Unrig")
+  for _ in 0..6 { tab.press("shift+tab") }
+  expect tab.is_focused("Arm")
+  expect not tab.bounding_box("Arm").overlaps(tab.bounding_box(css(".stage")))
+}
