@@ -1,4 +1,4 @@
-import test_tabs { css, role, wait }
+import test_tabs { BoundingBox, css, role, wait }
 import ./planets { Planet }
 import ./reading { gap, number_in, on_sheet, open_page, transform_of }
 
@@ -119,4 +119,27 @@ test "in a narrow window, tabbing back to the slider brings it out from under th
   for _ in 0..6 { tab.press("shift+tab") }
   expect tab.is_focused("Arm")
   expect not tab.bounding_box("Arm").overlaps(tab.bounding_box(css(".stage")))
+}
+
+test "in every layout, each control can be seen when the keyboard reaches it, from either side" {
+  set_time_limit(4m)
+  tab = open_page()
+  tab.click("Hurry")
+  wait(4s)
+  tab.click("Pause")
+  (width, height) = each((360, 740), (600, 500), (820, 1180), (844, 390), (1280, 600))
+  tab.resize(width, height)
+  for (key, last) in [("tab", "Enlarge Fig. 1 · The Old Sun"), ("shift+tab", "Run")] {
+    while not tab.is_focused(last) {
+      tab.press(key)
+      control = tab.bounding_box(css(":focus"))
+      middle = control.y + control.height / 2.0
+      expect 0.0 < middle < F64(height)
+
+      // The board can be taller than the room that's left, so it's the middle that has to show.
+      is_in_stage =
+        BoundingBox { ..control, y: middle, height: 1.0 }.overlaps(tab.bounding_box(css(".stage")))
+      expect is_in_stage == (tab.count(css(".stage :focus")) == 1)
+    }
+  }
 }
