@@ -39,6 +39,11 @@ header p { margin: 0; }
 }
 
 @media (max-width: 600px), (max-width: 1100px) and (orientation: portrait) {
+  :global(:root) { --stage-height: min(100vw, 52svh); }
+
+  /* Otherwise the browser leaves a control under the sheet when it gets the focus. */
+  :global(:root:not(:has(.stage :focus))) { scroll-padding-top: calc(var(--stage-height) + 0.5rem); }
+
   main { display: block; margin: 0; border: 0; outline: 0; }
   header { gap: 0.3rem; padding-block: 0.7rem; }
   h1 { font-size: 1.8rem; }
@@ -47,7 +52,7 @@ header p { margin: 0; }
   .stage {
     top: 0;
     z-index: 5;
-    height: min(100vw, 52svh);
+    height: var(--stage-height);
     border-block: 1px solid var(--rule);
     background: var(--paper);
   }
