@@ -34,7 +34,7 @@ pub spec fn exact_closeness(a: Point, b: Point) -> Closeness {
 
 pub fn closeness(a: Point, b: Point) -> Closeness {
   claim result == exact_closeness(a, b)
-  claim (result > 0) == (squared_distance(a, b) < squared_reach)
+  claim (result > 0) == (squared_distance(a, b) < 100 * hairs_per_mm * 100 * hairs_per_mm)
 
   squared = squared_distance(a, b)
   if squared < squared_reach { 100 - squared * 100 / squared_reach } else { 0 }
@@ -50,6 +50,12 @@ pub fn next_level(level: Level, company: Closeness) -> Level {
   }
 }
 
+// It never hurts a planet to pass closer to a voter.
+pub proof fn closer_earns_no_less(level: Level, voter: Point, near: Point, far: Point) {
+  require squared_distance(voter, near) <= squared_distance(voter, far)
+  claim next_level(level, closeness(voter, near)) >= next_level(level, closeness(voter, far))
+}
+
 pub type Gauges { levels: [[Level; planet_count]; planet_count] }
   // Nobody has any goodwill toward itself.
   claim every i in 0..planet_count { @levels[i][i] == 0 }
@@ -61,6 +67,11 @@ pub spec fn Gauges.level(self, voter: Planet, other: Planet) -> Level {
 }
 
 pub fn Gauges.is_empty(self) -> Bool {
+  // Even a drop that's too small to show could decide the next election.
+  claim result == every voter in 0..planet_count {
+    every other in 0..planet_count { @levels[voter][other] == 0 }
+  }
+
   claim if result {
     every voter: Planet {
       every other: Planet { @poll().reading(voter, other) == 0 }

@@ -45,7 +45,15 @@ pub fn Orrery.place(self, planet: Planet) -> Point {
   @race.machine.place(planet).seen_from(@center())
 }
 
-pub fn Orrery.axle(self) -> Point { Point {}.seen_from(@center()) }
+pub fn Orrery.axle(self) -> Point {
+  // The axle swings with the planets, so none of them ever comes off its arm.
+  claim every planet: Planet {
+    tip = @race.machine.place(planet)
+    @place(planet).x == result.x + tip.x and @place(planet).y == result.y + tip.y
+  }
+
+  Point {}.seen_from(@center())
+}
 
 // Whoever rules, and all through a procession, any two planets lie just as far apart on the sheet
 // as they do in the machine, and in the same direction.
