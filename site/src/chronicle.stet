@@ -6,12 +6,13 @@ import ./planets { Planet }
 import ./promises
 import ./race { term_ms }
 
-// Reign 0 is the old Sun's, whose ruler is none.
+// `count` is the board that elected the ruler. Reign 0 is the old Sun's, which has neither.
 pub data Reign {
   key number: Int,
   ruler: Planet?,
   promise: Text,
   mandate: Text,
+  count: Poll? = none,
   flower: Flower = Flower(),
 }
 
@@ -21,6 +22,10 @@ pub fn Reign.color(self) -> Literal { @ruler?.color else "#ffd36b" }
 
 pub fn Reign.figure_title(self) -> Text { "Fig. {@number + 1} · {@ruler_name()}" }
 
+spec fn Reign.is_borne_out(self) -> Bool {
+  if @count is some(poll) { @ruler == some(poll.winner()) } else { @ruler is none }
+}
+
 pub type Chronicle { pub readonly past: List<Frozen<Reign>> = [], pub readonly current: Reign }
   // No reign is missing from the record.
   claim @current.number == @past.size
@@ -28,6 +33,9 @@ pub type Chronicle { pub readonly past: List<Frozen<Reign>> = [], pub readonly c
   // Nobody is captioned with another's promise.
   claim promises.is_made_by(@current.promise, @current.ruler)
   claim every reign in @past { promises.is_made_by(reign.promise, reign.ruler) }
+  // Every elected reign has a count, and no count shows anyone but its own ruler winning.
+  claim @current.is_borne_out()
+  claim every reign in @past { reign.is_borne_out() }
 
 pub fn Chronicle.new() -> Chronicle {
   Chronicle {
@@ -35,18 +43,22 @@ pub fn Chronicle.new() -> Chronicle {
   }
 }
 
-// The ruler, promise and mandate of a reign, whether or not it's over.
-pub spec fn Chronicle.caption(self, number: Int) -> (Planet?, Text, Text) {
+// The ruler, promise, mandate and count of a reign, whether or not it's over.
+pub spec fn Chronicle.caption(self, number: Int) -> (Planet?, Text, Text, Poll?) {
   require 0 <= number <= @past.size
 
-  if number == @past.size { return (@current.ruler, @current.promise, @current.mandate) }
-  (@past[number].ruler, @past[number].promise, @past[number].mandate)
+  if number == @past.size {
+    return (@current.ruler, @current.promise, @current.mandate, @current.count)
+  }
+
+  (@past[number].ruler, @past[number].promise, @past[number].mandate, @past[number].count)
 }
 
-// Either the reign with this number is still heading for that poll, or its winner came next.
+// Either the reign with this number is still heading for that poll, or its winner came next and has
+// it as its count.
 pub spec fn Chronicle.bears_out(self, poll: Poll, number: Size, orrery: Orrery) -> Bool {
   if @past.size > number {
-    @caption(number + 1).0 == some(poll.winner())
+    @caption(number + 1).0 == some(poll.winner()) and @caption(number + 1).3 == some(poll)
   } else {
     orrery.race.is_heading_for(poll)
   }
@@ -117,6 +129,7 @@ fn Chronicle.inaugurate(edit self, poll: Poll) {
     ruler: winner,
     promise: promises.promise(winner, @terms_won(winner)),
     mandate: "Elected {margin(poll)}",
+    count: poll,
   }
 
   @past.push(Frozen.of(replace(edit @current, next)))

@@ -101,3 +101,14 @@ test "the margin says when it took a tie-break, or nobody voted" {
   poll.readings[2][1] = 5
   expect margin(poll) == "with 2 votes"
 }
+
+test "each elected reign keeps the board from just before its bell" {
+  var orrery = Orrery(Machine()), chronicle = Chronicle()
+  var boards: List<Poll?> = [none]
+  for _ in 0..3 {
+    chronicle.follow(edit orrery, 39_999)
+    boards.push(orrery.race.gauges.poll())
+    chronicle.follow(edit orrery, 1)
+    expect chronicle.past.map(reign => reign.count) + [chronicle.current.count] == boards
+  }
+}

@@ -42,7 +42,11 @@ pub fn Realm.advance(edit self, ms: Int) {
     @forecast == old @forecast
   } else {
     @chronicle.caption(reign + 1).0 == some((old @forecast).winner())
+      and @chronicle.caption(reign + 1).3 == some(old @forecast)
   }
+
+  // A reign keeps its caption and its count, even as it ends.
+  claim @chronicle.caption(reign) == (old @chronicle).caption(reign)
 
   does_bell_strike = ms >= @orrery.race.ms_to_bell()
   @chronicle.follow(edit @orrery, ms)
