@@ -1,5 +1,5 @@
 // Each entry is a voter, a candidate, and what the voter's gauge for that candidate reads.
-fn poll_of(entries: [(Planet, Planet, Reading)]) -> Poll {
+pub fn poll_of(entries: [(Planet, Planet, Reading)]) -> Poll {
   var poll = Poll { readings: [[0; planet_count]; planet_count] }
   for (voter, candidate, reading) in entries { poll.readings[Int(voter)][Int(candidate)] = reading }
   poll
