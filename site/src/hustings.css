@@ -1,8 +1,8 @@
-.hustings :global(div:has(> table)) { border: 0; background: none; box-shadow: none; overflow: visible; }
-.hustings :global(table) { width: 100%; table-layout: fixed; background: none; }
-.hustings :global(thead), .hustings :global(tr) { background: none; }
+.board :global(div:has(> table)) { border: 0; background: none; box-shadow: none; overflow: visible; }
+.board :global(table) { width: 100%; table-layout: fixed; background: none; }
+.board :global(thead), .board :global(tr) { background: none; }
 
-.hustings th, .hustings td {
+.board th, .board td {
   position: static;
   height: auto;
   padding: 2px;
@@ -13,9 +13,9 @@
   text-align: center;
 }
 
-.hustings th[scope=col] { padding: 0 0 3px; font: 0.63rem var(--font-sans); color: var(--faded); vertical-align: bottom; }
-.hustings th :global(.portrait) { display: block; margin: auto; font-size: 0.9rem; }
-.hustings th:first-child { width: 3.9rem; padding-inline: 0; font: 0.8rem var(--font-sans); text-align: left; }
+.board th[scope=col] { padding: 0 0 3px; font: 0.63rem var(--font-sans); color: var(--faded); vertical-align: bottom; }
+.board th :global(.portrait) { display: block; margin: auto; font-size: 0.9rem; }
+.board th:first-child { width: 3.9rem; padding-inline: 0; font: 0.8rem var(--font-sans); text-align: left; }
 
 .gauge, .blank { position: relative; height: 1.4rem; border: 1px solid var(--hairline); }
 .blank { background: repeating-linear-gradient(-45deg, var(--hairline) 0 1px, transparent 1px 5px); }
@@ -25,6 +25,6 @@
 .gauge.vote i { opacity: 0.45; }
 .gauge.vote span { color: white; font-weight: 700; }
 
-.hustings .votes td { padding-top: 4px; font-size: 1.05rem; color: var(--faded); }
-.hustings .votes .leading { color: var(--gold); font-weight: 700; text-decoration: underline double; }
-.hustings .sums > * { color: var(--faded); font-size: 0.7rem; }
+.board .votes td { padding-top: 4px; font-size: 1.05rem; color: var(--faded); }
+.board .votes .leading { color: var(--gold); font-weight: 700; text-decoration: underline double; }
+.board .sums > * { color: var(--faded); font-size: 0.7rem; }

@@ -2,6 +2,7 @@
 import fields
 import extra/data_table
 import ./bodies { Badge }
+import ./election { Poll }
 import ./planets { Planet }
 import ./session
 
@@ -9,21 +10,27 @@ data Voter { planet: Planet }
 Voter is fields.Fields
 
 pub view Hustings() {
+  <section class="hustings">
+    <h2>"Goodwill " <small>"Each voter backs its fullest gauge."</small></h2>
+    <Board poll={session.poll} label="Goodwill"/>
+  </section>
+}
+
+pub view Board(poll: Poll, label: Str) {
   live voters = Planet.all.map(planet => Voter { planet })
   live columns = [data_table.column("planet", "Voter", sortable: false)]
     + Planet.all.map(planet => data_table.column(planet.name, planet.title, has_data: false))
   live table = data_table.table(@voters, voter => voter.planet.name, @columns)
 
-  <section class="hustings">
-    <h2>"Goodwill " <small>"Each voter backs its fullest gauge."</small></h2>
-    <data_table.Table table={@table} label="Goodwill" cards={false}>
+  <div class="board">
+    <data_table.Table table={@table} label={label} cards={false}>
       view header(_, column) { <Heading candidate={Planet.from_name(column.field)}/> }
       view body() {
-        for voter in Planet.all { <VoterRow voter={voter}/> }
-        <Totals/>
+        for voter in Planet.all { <VoterRow poll={poll} voter={voter}/> }
+        <Totals poll={poll}/>
       }
     </data_table.Table>
-  </section>
+  </div>
 }
 
 view Heading(candidate: Planet?) {
@@ -32,8 +39,8 @@ view Heading(candidate: Planet?) {
   </th>
 }
 
-view VoterRow(voter: Planet) {
-  live vote = session.poll.vote(voter)
+view VoterRow(poll: Poll, voter: Planet) {
+  live vote = poll.vote(voter)
 
   <tr data-voter={voter.name}>
     <th scope="row" style.color={voter.color}>{voter.title}</th>
@@ -44,7 +51,7 @@ view VoterRow(voter: Planet) {
         } else {
           <Gauge
             candidate={candidate}
-            reading={session.poll.reading(voter, candidate)}
+            reading={poll.reading(voter, candidate)}
             has_vote={@vote == some(candidate)}
           />
         }
@@ -60,18 +67,18 @@ view Gauge(candidate: Planet, reading: Int, has_vote: Bool) {
   </div>
 }
 
-view Totals() {
-  live leader = session.poll.winner()
+view Totals(poll: Poll) {
+  live leader = poll.winner()
 
   <tr class="votes">
     <th scope="row">"Votes"</th>
     for candidate in Planet.all {
-      votes = session.poll.votes_for(candidate)
+      votes = poll.votes_for(candidate)
       <td class.leading={candidate == @leader and votes > 0} data-for={candidate.name}>{votes}</td>
     }
   </tr>
   <tr class="sums">
     <th scope="row">"Tie-break"</th>
-    for candidate in Planet.all { <td>{session.poll.goodwill_toward(candidate)}</td> }
+    for candidate in Planet.all { <td>{poll.goodwill_toward(candidate)}</td> }
   </tr>
 }

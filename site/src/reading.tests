@@ -1,5 +1,6 @@
-// Helpers with which the page tests open the page and read its drawing.
-import test_tabs { BrowserTab, css, open_blank_tab }
+// Helpers with which the page tests open the page, work it and read its drawing.
+import test_tabs { BrowserTab, becomes_true, css, open_blank_tab, role }
+import ./planets { Planet }
 
 // Four frames a second are enough to keep the machine in step with the clock. Each bell takes
 // one frame more, which shows the final readings.
@@ -26,4 +27,26 @@ pub fn gap(tab: BrowserTab, first: Str, second: Str) -> F64 {
 
 pub fn number_in(tab: BrowserTab, selector: Str, attribute: Str) -> F64 {
   tab.attribute(css(selector), attribute)?.to_float() else panic("{attribute} isn't a number")
+}
+
+pub fn hurry_to_bell(tab: BrowserTab) {
+  tab.click("Hurry")
+  expect becomes_true(10s, () => tab.attribute("Hurry", "aria-pressed") == "false")
+}
+
+// Gives all six 8 teeth, clockwise, and leaves Rime chosen.
+pub fn set_all_in_step(tab: BrowserTab, length: Int) {
+  for planet in Planet.all {
+    tab.click(role(:tab, planet.title))
+    tab.click("8 teeth")
+    tab.type("Arm", "{length}")
+    if not tab.is_visible("Clockwise") { tab.click("Reverse") }
+  }
+}
+
+// Every reading, count of votes and sum on the board that's inside an element.
+pub fn board_in(tab: BrowserTab, selector: Str) -> List<Text> {
+  figures = tab.texts(css("{selector} .gauge, {selector} .votes td, {selector} .sums td"))
+  expect figures.size == 42
+  figures
 }

@@ -3,6 +3,8 @@ import icons { Icon }
 import widgets/dialog
 import ./bodies { Badge }
 import ./chronicle { Reign }
+import ./count { Count, CountButton }
+import ./election { Poll }
 import ./petals { Petals }
 import ./planets { Planet, planet_count }
 import ./plate
@@ -11,8 +13,11 @@ import ./session
 pub view Reigns() {
   var opened: Frozen<Reign>? = none
 
+  // This is a copy, so an open count stays with its reign through a bell.
+  var open_count: Poll? = none
+
   <section class="reigns">
-    <Proclamation/>
+    <Proclamation on.count={@open_count = value}/>
     <Honors/>
     <h2>"Flowers of past reigns"</h2>
     if session.past.is_empty() {
@@ -32,16 +37,20 @@ pub view Reigns() {
         </li>
       }
     </ul>
-    if @opened is some(reign) { <Enlargement reign={reign} on.close={@opened = none}/> }
+    if @opened is some(reign) {
+      <Enlargement reign={reign} on.count={@open_count = value} on.close={@opened = none}/>
+    }
+    if @open_count is some(poll) { <Count poll={poll} on.close={@open_count = none}/> }
   </section>
 }
 
-view Proclamation() {
+view Proclamation(on.count: Poll) {
   <div class="proclamation" aria-live="polite">
     <h2>"Now in office"</h2>
     <p class="ruler">{session.chronicle.current.ruler_name()}</p>
     <p><q>{session.chronicle.current.promise}</q></p>
     <p class="muted">"{session.chronicle.current.mandate}."</p>
+    if session.chronicle.current.count is some(poll) { <CountButton on.click={on.count(poll)}/> }
   </div>
 }
 
@@ -84,7 +93,7 @@ view Caption(reign: Reign) {
   <q>{reign.promise}</q>
 }
 
-view Enlargement(reign: Reign, on.close) {
+view Enlargement(reign: Reign, on.count: Poll, on.close) {
   <dialog.Dialog class="plate" aria-label={reign.figure_title()} on.close={on.close()}>
     <div>
       <Pressing reign={reign}/>
@@ -92,6 +101,7 @@ view Enlargement(reign: Reign, on.close) {
       <p class="muted">"{reign.mandate}."</p>
     </div>
     <footer>
+      if reign.count is some(poll) { <CountButton on.click={on.count(poll)}/> }
       <button on.click={plate.download(reign)}><Icon name={icons.download}/> "Save as SVG"</button>
       <button autofocus on.click={on.close()}>"Close"</button>
     </footer>

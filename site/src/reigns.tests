@@ -1,12 +1,7 @@
-import test_tabs { BrowserTab, becomes_true, css, role, wait }
-import ./reading { on_sheet, open_page, transform_of }
+import test_tabs { BrowserTab, css, role, wait }
+import ./reading { hurry_to_bell, on_sheet, open_page, transform_of }
 
 with test_tabs
-
-fn hurry_to_bell(tab: BrowserTab) {
-  tab.click("Hurry")
-  expect becomes_true(10s, () => tab.attribute("Hurry", "aria-pressed") == "false")
-}
 
 // How far from the middle the enlarged flower reaches, going by the lines that are drawn.
 fn reach_of_enlargement(tab: BrowserTab) -> F64 {
