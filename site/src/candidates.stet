@@ -44,7 +44,7 @@ view Handshake(first: Planet, second: Planet) {
 // it's for, and not which element it hits.
 view Planets() {
   var pointer = Point {}
-  live aimed_at = planet_at(@pointer, Planet.all.map(planet => session.orrery.place(planet)))
+  live aimed_at = planet_at(@pointer, session.orrery.places())
 
   fn seize(event: PointerEvent) {
     if event.button != 0 { return }

@@ -20,6 +20,11 @@ pub fn Point.seen_from(self, center: Point) -> Point {
   Point { x: @x - center.x, y: @y - center.y }
 }
 
+pub fn Point.moved(self, mm: F64, degrees: F64) -> Point {
+  step = Point.polar(nearest_hair(mm * F64(hairs_per_mm)), degrees)
+  Point { x: @x + step.x, y: @y + step.y }
+}
+
 pub fn squared_distance(a: Point, b: Point) -> Int {
   (a.x - b.x) * (a.x - b.x) + (a.y - b.y) * (a.y - b.y)
 }

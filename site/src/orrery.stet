@@ -45,6 +45,9 @@ pub fn Orrery.place(self, planet: Planet) -> Point {
   @race.machine.place(planet).seen_from(@center())
 }
 
+// These are in the order of the ballot.
+pub fn Orrery.places(self) -> List<Point> { Planet.all.map(planet => @place(planet)) }
+
 pub fn Orrery.axle(self) -> Point {
   // The axle swings with the planets, so none of them ever comes off its arm.
   claim every planet: Planet {

@@ -50,3 +50,24 @@ pub fn board_in(tab: BrowserTab, selector: Str) -> List<Text> {
   expect figures.size == 42
   figures
 }
+
+// Whom each voter's arrow points at, or "-" if it has none. `drawn` selects the planets that the
+// arrows have to join.
+pub fn arrows(tab: BrowserTab, drawn: Str) -> Text {
+  choices = Planet.all.map(voter => {
+    ballot = ".ballot[data-from={voter.name}]"
+    if tab.count(css(ballot)) == 0 { return "-" }
+    name = tab.attribute(css(ballot), "data-to") else ""
+    choice = Planet.from_name(name) else panic("the arrow is to nobody")
+    path = tab.attribute(css("{ballot} .arrow"), "d") else ""
+    numbers = path[1..].replace("C", "").words().list()[..8].filter_map(word => word.to_float())
+    for (planet, at) in [(voter, 0), (choice, 6)] {
+      place = transform_of(tab, "{drawn}[data-planet={planet.name}]")
+      expect (place[0] - numbers[at]).hypot(place[1] - numbers[at + 1]) < planet.radius + 6.0
+    }
+
+    name
+  })
+
+  choices.join(" ")
+}

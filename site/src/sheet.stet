@@ -1,5 +1,6 @@
 // The drawing in the middle of the page, in which one unit is one millimeter.
 import ./apparatus { Apparatus }
+import ./ballots { Ballots }
 import ./bodies { Crown, OldSun }
 import ./candidates { Candidates }
 import ./dial { Dial }
@@ -10,6 +11,9 @@ import ./session
 
 // There's room for two of the longest arms end to end, so the scale never has to change.
 pub const half_width = 545.0
+
+// How long the ballots stay on the sheet after a bell.
+const ballots_ms = 3000
 
 pub view Sheet() {
   <svg
@@ -29,6 +33,9 @@ pub view Sheet() {
       <g id="throne" transform={moved_to(session.orrery.place(ruler))}>
         <Crown key={session.chronicle.current.number}/>
       </g>
+    }
+    if session.orrery.race.elapsed_ms < ballots_ms and session.chronicle.current.count is some(poll) {
+      <Ballots poll={poll} places={session.orrery.places()}/>
     }
     <Candidates/>
   </svg>

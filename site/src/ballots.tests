@@ -1,0 +1,26 @@
+import test_tabs { css, wait }
+import ./reading { arrows, hurry_to_bell, open_page }
+
+test "each bell shows its own ballots for three seconds, between the moving planets"
+    with test_tabs {
+  set_time_limit(2m)
+  tab = open_page()
+  for choices in [
+    "vesper cinder bombast moss bombast duchess",
+    "vesper cinder cinder duchess rime duchess",
+  ] {
+    expect tab.count(css(".ballot")) == 0
+    hurry_to_bell(tab)
+    for _ in 0..12 {
+      expect arrows(tab, ".candidate") == choices
+      wait(250ms)
+    }
+  }
+
+  expect tab.count(css(".ballot")) == 0
+}
+
+test "an arrow between two planets in the very same place is a loop outside them" {
+  expect arrow(Point {}, 10.0, Point {}, 10.0)
+    .starts_with("M-4.23 -9.06 C-27.47 -58.91 27.47 -58.91 4.23 -9.06")
+}
