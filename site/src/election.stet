@@ -49,6 +49,34 @@ spec fn Poll.backs(self, voter: Int, candidate: Int) -> Bool {
     })
 }
 
+// What it would take for a candidate to get a voter's vote.
+pub type Need = nothing | points(Int) | out_of_reach
+
+// The vote would go to the candidate if that one gauge had this reading.
+spec fn Poll.would_back(self, voter: Planet, candidate: Planet, reading: Reading) -> Bool {
+  var changed = self
+  changed.readings[Int(voter)][Int(candidate)] = reading
+  changed.vote(voter) == some(candidate)
+}
+
+pub fn Poll.need(self, voter: Planet, candidate: Planet) -> Need {
+  require voter != candidate
+  claim (result == :nothing) == (@vote(voter) == some(candidate))
+  claim (result == :out_of_reach) == not @would_back(voter, candidate, 100)
+
+  // That many points are enough, and fewer aren't.
+  claim if result is :points(gain) {
+    every reading: Reading {
+      @would_back(voter, candidate, reading) == (reading >= @reading(voter, candidate) + gain)
+    }
+  }
+
+  choice = @vote(voter) else return :points(1)
+  if choice == candidate { return :nothing }
+  target = @reading(voter, choice) + if Int(candidate) > Int(choice) { 0 } else { 1 }
+  if target > 100 { :out_of_reach } else { :points(target - @reading(voter, candidate)) }
+}
+
 pub fn Poll.votes_for(self, candidate: Planet) -> Int {
   claim result == [0, 1, 2, 3, 4, 5].count(voter => @backs(voter, Int(candidate)))
 

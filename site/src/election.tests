@@ -27,3 +27,18 @@ test "a dead heat goes to whoever is later on the ballot" {
   expect poll_of([(:moss, :cinder, 30), (:cinder, :moss, 30)]).winner() == :moss
   expect poll_of([]).winner() == :rime
 }
+
+test "a candidate has to match one that's earlier on the ballot, and beat one that's later" {
+  poll = poll_of([
+    (:cinder, :vesper, 40), (:cinder, :moss, 43), (:cinder, :bombast, 43), (:cinder, :duchess, 40),
+  ])
+  expect Planet.all[1..].map(candidate => poll.need(:cinder, candidate))
+    == [:points(4), :points(1), :nothing, :points(3), :points(43)]
+}
+
+test "one point wins over an abstainer, and a full gauge can only be matched" {
+  poll = poll_of([(:cinder, :moss, 100), (:rime, :moss, 99)])
+  expect poll.need(:moss, :cinder) == :points(1)
+  expect poll.need(:cinder, :vesper) == :out_of_reach
+  expect poll.need(:cinder, :rime) == :points(100) and poll.need(:rime, :vesper) == :points(100)
+}
