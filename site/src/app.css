@@ -3,6 +3,7 @@ main {
   display: grid;
   grid-template:
     "title stage desk" auto
+    "prompter stage desk" auto
     "reigns stage desk" minmax(0, 1fr)
     / clamp(14rem, 19vw, 21rem) minmax(0, 1fr) var(--desk-width);
   height: calc(100dvh - 20px);
@@ -29,7 +30,7 @@ header p { margin: 0; }
 /* With less room, everything else scrolls past the sheet, which stays in view. */
 @media (max-width: 1100px) {
   main {
-    grid-template: "stage title" "stage desk" "stage reigns" / minmax(0, 1fr) var(--desk-width);
+    grid-template: "stage title" "stage prompter" "stage desk" "stage reigns" / minmax(0, 1fr) var(--desk-width);
     height: auto;
   }
 

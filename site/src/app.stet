@@ -5,6 +5,7 @@ import ./clock { Clock }
 import ./gearbox { Gearbox }
 import ./hustings { Hustings }
 import ./keys
+import ./prompter { Prompter }
 import ./reigns { Reigns }
 import ./sheet { Sheet }
 import ./title_block { TitleBlock }
@@ -20,6 +21,7 @@ view Page() {
     <div class="stage">
       <Clock/><Zoomable label="The sheet" most={4.0} fills={true}><Sheet/></Zoomable>
     </div>
+    <Prompter/>
     <div class="desk"><Gearbox/><Hustings/><TitleBlock/></div>
     <Reigns/>
     <tooltips.Tooltips/>

@@ -1,5 +1,6 @@
 // The countdown, and the buttons that set the machine's pace.
 import icons { Icon }
+import ./prompter { RehearseButton }
 import ./session
 
 pub view Clock() {
@@ -8,7 +9,12 @@ pub view Clock() {
       <span class="lettering">"Bell in "</span>
       "{session.seconds_to_bell} s"
     </p>
-    <button class.waiting={session.pace == :paused} on.click={session.toggle_pause()}>
+    <RehearseButton class="rehearse"/>
+    <button
+      class.waiting={session.pace == :paused}
+      disabled={session.is_rehearsing}
+      on.click={session.toggle_pause()}
+    >
       if session.pace == :paused {
         <Icon name={icons.play}/> "Run"
       } else {
@@ -17,6 +23,7 @@ pub view Clock() {
     </button>
     <button
       aria-pressed={session.pace == :hurried}
+      disabled={session.is_rehearsing}
       data-tip="Run fast until the bell"
       on.click={session.toggle_hurry()}
     >

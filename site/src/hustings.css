@@ -1,3 +1,6 @@
+.rehearsed { outline: 1px dashed var(--gold); outline-offset: -1px; background: var(--deep); }
+.rehearsed h2 { color: var(--gold); }
+
 .board :global(div:has(> table)) { border: 0; background: none; box-shadow: none; overflow: visible; }
 .board :global(table) { width: 100%; table-layout: fixed; background: none; }
 .board :global(thead), .board :global(tr) { background: none; }

@@ -10,9 +10,14 @@ data Voter { planet: Planet }
 Voter is fields.Fields
 
 pub view Hustings() {
-  <section class="hustings">
-    <h2>"Goodwill " <small>"Each voter backs its fullest gauge."</small></h2>
-    <Board poll={session.poll} label="Goodwill"/>
+  <section class="hustings" class.rehearsed={session.is_rehearsing}>
+    if session.scene is some(scene) {
+      <h2>"Goodwill in rehearsal " <small>{scene.moment()}</small></h2>
+      <Board poll={scene.poll} label="Goodwill in rehearsal"/>
+    } else {
+      <h2>"Goodwill " <small>"Each voter backs its fullest gauge."</small></h2>
+      <Board poll={session.poll} label="Goodwill"/>
+    }
   </section>
 }
 

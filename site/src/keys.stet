@@ -1,13 +1,15 @@
 import widgets/shortcuts { Command }
 import ./machine { gears }
 import ./planets { Planet, planet_count }
+import ./prompter
 import ./session
 
-pub type Order = pause | hurry | next_planet | next_gear | reverse_wheel | call_fixer
+pub type Order = pause | hurry | rehearse | next_planet | next_gear | reverse_wheel | call_fixer
 
 pub const commands: List<Command<Order>> = [
   Command { id: :pause, label: "Pause or run", keys: "p" },
   Command { id: :hurry, label: "Hurry to the bell", keys: "h" },
+  Command { id: :rehearse, label: "Rehearse, or stop (also Escape)", keys: "e" },
   Command { id: :next_planet, label: "Next planet", keys: "n" },
   Command { id: :next_gear, label: "Next gear", keys: "g" },
   Command { id: :reverse_wheel, label: "Reverse the wheel", keys: "r" },
@@ -17,11 +19,13 @@ pub const commands: List<Command<Order>> = [
 var listener = shortcuts.Listener()
 
 pub fn press(event: KeyEvent) {
+  if event.key == "Escape" and not event.repeat { prompter.close() }
   order = @listener.press(event, commands) else return
   if event.repeat { return }
   match order {
     :pause => session.toggle_pause()
     :hurry => session.toggle_hurry()
+    :rehearse => prompter.toggle()
     :next_planet => session.choose(Planet.all[(Int(session.chosen) + 1) % planet_count])
     :next_gear =>
       session.swap_gear(gears.first_where(gear => gear > session.setting.gear) else gears[0])

@@ -71,3 +71,9 @@ pub fn arrows(tab: BrowserTab, drawn: Str) -> Text {
 
   choices.join(" ")
 }
+
+// Moves a rehearsal's slider to so long before the bell.
+pub fn slide_to(tab: BrowserTab, before_bell: Duration) {
+  last = number_in(tab, "#cue", "max").to_int_clamped()
+  tab.type("Moment to rehearse", "{last - before_bell.ms() / 50}")
+}

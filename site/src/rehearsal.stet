@@ -9,6 +9,12 @@ import ./race { term_ms }
 // What the sheet and the board will show, so far into the term.
 pub data Scene { elapsed_ms: Int, places: List<Point>, poll: Poll }
 
+pub fn Scene.moment(self) -> Text {
+  if @elapsed_ms == term_ms { return "At the bell" }
+  hundredths = (term_ms - @elapsed_ms).ceil_div(10)
+  "{hundredths / 100}.{(hundredths % 100).zero_pad(2)} s before the bell"
+}
+
 fn scene_of(orrery: Orrery) -> Scene {
   Scene {
     elapsed_ms: orrery.race.elapsed_ms,

@@ -5,7 +5,9 @@ import ./geometry { to_mm }
 import ./grip { Grip }
 import ./machine { Gear, Length, Machine, Setting }
 import ./planets { Planet }
+import ./race { beat_ms }
 import ./realm { Realm }
+import ./rehearsal { Scene, rehearse }
 
 // The page opens late in the old Sun's reign, so that the first election isn't long in coming.
 const opening_ms = 25_000
@@ -31,6 +33,9 @@ pub var chosen = Planet.rime
 // A drag goes on setting its arm's length, so whatever else sets lengths has to end it.
 var grip: Grip? = none
 
+// Which of the rehearsal's scenes its slider is at, or none while it's closed.
+pub var cue: Int? = none
+
 pub live orrery = @realm.orrery
 pub live chronicle = @realm.chronicle
 pub live forecast = @realm.forecast
@@ -39,11 +44,14 @@ pub live in_hand = @grip?.planet
 pub live past = @chronicle.past
 pub live poll = @orrery.race.gauges.poll()
 pub live seconds_to_bell = @orrery.race.ms_to_bell().ceil_div(1000)
+pub live is_rehearsing = @cue is not none
+pub live scenes = if @is_rehearsing { rehearse(@orrery) } else { List<Scene>() }
+pub live scene = @cue.map(i => @scenes[i])
 
 task open_late { advance(opening_ms) }
 
 task keep_time {
-  run while @pace != :paused and @grip is none and not call_fixer.running
+  run while @pace != :paused and @grip is none and not call_fixer.running and not @is_rehearsing
 
   var last_frame = await next_frame_ms()
   loop {
@@ -63,12 +71,21 @@ fn advance(ms: Int) {
 }
 
 pub fn toggle_pause() {
+  if @is_rehearsing { return }
   @pace = if @pace == :paused { :steady } else { :paused }
 }
 
 pub fn toggle_hurry() {
+  if @is_rehearsing { return }
   @pace = if @pace == :hurried { :steady } else { :hurried }
 }
+
+// A rehearsal opens at the bell. It leaves the pace alone, so that the clock goes on as before.
+pub fn open_rehearsal() { @cue = @orrery.race.ms_to_bell().ceil_div(beat_ms) }
+
+pub fn slide_to(cue: Int) { @cue = cue }
+
+pub fn close_rehearsal() { @cue = none }
 
 pub fn choose(planet: Planet) { @chosen = planet }
 
