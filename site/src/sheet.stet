@@ -5,6 +5,7 @@ import ./bodies { Crown, OldSun }
 import ./candidates { Candidates }
 import ./dial { Dial }
 import ./drafting { line_between, moved_to }
+import ./pencil { Sketch }
 import ./petals { Petals }
 import ./planets { Planet }
 import ./session
@@ -16,28 +17,34 @@ pub const half_width = 545.0
 const ballots_ms = 3000
 
 pub view Sheet() {
+  live shows_ballots = session.orrery.race.elapsed_ms < ballots_ms and not session.is_rehearsing
+
   <svg
     class="drawing"
+    class.rehearsing={session.is_rehearsing}
     viewBox="{-half_width} {-half_width} {2.0 * half_width} {2.0 * half_width}"
     role="img"
     aria-label="A clockwork model of the planets, turning about {session.chronicle.current.ruler_name()}"
   >
-    <g id="apparatus" transform={moved_to(session.orrery.axle())}><Apparatus/></g>
+    <g id="apparatus" class="real" transform={moved_to(session.orrery.axle())}><Apparatus/></g>
     <Dial/>
-    <Ink/>
-    <g id="axle" transform={moved_to(session.orrery.axle())}>
-      if session.orrery.ruler is none { <Crown/> }
-      <OldSun is_retired={session.orrery.ruler is not none}/>
-    </g>
-    if session.orrery.ruler is some(ruler) {
-      <g id="throne" transform={moved_to(session.orrery.place(ruler))}>
-        <Crown key={session.chronicle.current.number}/>
+    <g class="real">
+      <Ink/>
+      <g id="axle" transform={moved_to(session.orrery.axle())}>
+        if session.orrery.ruler is none { <Crown/> }
+        <OldSun is_retired={session.orrery.ruler is not none}/>
       </g>
-    }
-    if session.orrery.race.elapsed_ms < ballots_ms and session.chronicle.current.count is some(poll) {
-      <Ballots poll={poll} places={session.orrery.places()}/>
-    }
-    <Candidates/>
+      if session.orrery.ruler is some(ruler) {
+        <g id="throne" transform={moved_to(session.orrery.place(ruler))}>
+          <Crown key={session.chronicle.current.number}/>
+        </g>
+      }
+      if @shows_ballots and session.chronicle.current.count is some(poll) {
+        <Ballots poll={poll} places={session.orrery.places()}/>
+      }
+      <Candidates/>
+    </g>
+    if session.scene is some(scene) { <Sketch scene={scene}/> }
   </svg>
 }
 

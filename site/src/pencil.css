@@ -1,0 +1,6 @@
+/* A press goes through to whatever real planet is underneath. */
+.sketch { pointer-events: none; }
+
+.pencil :global(.body) { stroke: color-mix(in srgb, currentColor 55%, white); }
+.pencil :global(.body :is(circle, .solid)) { fill: var(--deep); fill-opacity: 0.7; stroke-width: 3; stroke-dasharray: 9 5 3 5; }
+.pencil text { font: italic 600 15px var(--font-lettering); text-anchor: middle; }
