@@ -1,8 +1,14 @@
 .prompter { grid-area: prompter; border: 1px dashed var(--gold); background: var(--deep); }
-.prompter p { margin: 0; }
+.prompter p { display: flex; justify-content: space-between; align-items: baseline; gap: 0.3rem; margin: 0; }
 
 .slider { padding: 0.5rem 1rem 0; background: var(--deep); }
 .slider h2 { flex-wrap: nowrap; column-gap: 0.5rem; color: var(--gold); white-space: nowrap; }
 .slider small { color: var(--ink); font-variant-numeric: tabular-nums; }
 .slider input { display: block; width: 100%; height: 1.7rem; min-height: 0; margin: 0; padding: 0; accent-color: var(--gold); }
-.ends { display: flex; justify-content: space-between; padding: 0 1rem; font-size: 0.63rem; }
+.ends { padding: 0 1rem; color: var(--faded); font-size: 0.72rem; text-align: center; }
+
+/* The lanes are inset by half of the slider's thumb, so that they lie under its travel. */
+ul { margin: 0; padding: 0 calc(1rem + 8px) 0.6rem; list-style: none; font-size: 0.78rem; line-height: 1.3; }
+li { margin: 0.15rem 0 0; }
+li svg { display: block; width: 100%; height: 0.4rem; background: var(--hairline); fill: currentColor; }
+.need { color: var(--ink); white-space: nowrap; font-variant-numeric: tabular-nums; }

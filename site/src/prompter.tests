@@ -1,5 +1,7 @@
 import test_tabs { BrowserTab, css, role, wait }
-import ./reading { board_in, on_sheet, open_page, slide_to, transform_of }
+import ./reading {
+  board_in, hurry_to_bell, number_in, on_sheet, open_page, set_all_in_step, slide_to, transform_of,
+}
 
 with test_tabs
 
@@ -119,4 +121,56 @@ test "Escape in a dialog closes only the dialog" {
   expect tab.count(css("dialog")) == 0 and moment(tab) == "At the bell"
   tab.press("escape")
   expect moment(tab) == "" and tab.is_focused("Rules")
+}
+
+fn needs(tab: BrowserTab) -> List<Text> { tab.texts(css(".need")) }
+
+// The seconds before the bell at which each bar in a voter's lane begins and ends.
+fn bars(tab: BrowserTab, voter: Str) -> List<(F64, F64)> {
+  steps = number_in(tab, "#cue", "max")
+  expect tab.attribute(css("[data-lane={voter}] svg"), "viewBox") == "0 0 {steps.to_fixed(0)} 1"
+  List.filled_by(tab.count(css("[data-lane={voter}] rect")), i => {
+    bar = "[data-lane={voter}] rect:nth-of-type({i + 1})"
+    left = steps - number_in(tab, bar, "x")
+    ((left - 0.5) / 20.0, (left - number_in(tab, bar, "width") + 0.5) / 20.0)
+  })
+}
+
+test "each voter's lane marks its passes, and says what its vote would take at that moment" {
+  tab = open_page()
+  tab.click("Rehearse")
+  expect needs(tab) == [68, 68, 63, 50, 15].map(gain => "Rime needs {gain} more")
+  expect Planet.all[..5].map(voter => bars(tab, voter.name).size) == [0, 0, 0, 2, 2]
+  expect bars(tab, "bombast")[1] == (6.35, 5.6) and bars(tab, "duchess")[1] == (7.15, 6.25)
+  slide_to(tab, 5s)
+  expect needs(tab)[4] == "Rime has its vote"
+
+  // Moss would lose a tie with Duchess.
+  tab.click(role(:tab, "Moss"))
+  expect tab.texts(css("[data-lane] b")) == ["Cinder", "Vesper", "Bombast", "Duchess", "Rime"]
+  expect tab.texts(css("[data-voter=bombast] .gauge"))[2..4] == ["42", "43"]
+  expect needs(tab)[2] == "Moss needs 2 more" and not bars(tab, "cinder").is_empty()
+
+  tab.click(role(:tab, "Rime"))
+  tab.type("Arm", "100")
+  expect not bars(tab, "cinder").is_empty()
+}
+
+test "one point would win an abstainer, and constant company fills a lane" {
+  tab = open_page()
+  set_all_in_step(tab, 250)
+  hurry_to_bell(tab)
+  tab.click("Rehearse")
+  expect needs(tab)[0] == "Rime has its vote" and bars(tab, "cinder") == [(40.0, 0.0)]
+  expect needs(tab)[1..] == List.filled(4, "Rime needs 1 more")
+}
+
+test "even 100 wouldn't do against a full gauge for someone later on the ballot" {
+  tab = open_page()
+  set_all_in_step(tab, 60)
+  hurry_to_bell(tab)
+  tab.click("Rehearse")
+  tab.click(role(:tab, "Duchess"))
+  expect needs(tab)[..4] == List.filled(4, "Even 100 wouldn't do")
+  expect needs(tab)[4] == "Duchess has its vote"
 }
