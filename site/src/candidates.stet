@@ -1,16 +1,19 @@
 // The planets on the sheet, with their little gauges and the company that they're keeping.
 import page
 import ./bodies { Body }
+import ./boxes { Vector }
 import ./drafting { line_between, moved_to }
-import ./geometry { Point, mm_between }
+import ./geometry { Point, half_width, mm_between }
 import ./goodwill { closeness }
 import ./grip { planet_at }
+import ./names { Leader, Name }
 import ./planets { Planet }
 import ./session
-import ./sheet
 
 // A press that strays no further than this is only a click.
 const slack_pixels = 5.0
+
+const handle_radius = 38.0
 
 const tube_width = 7.0
 const tube_height = 25.0
@@ -19,6 +22,7 @@ pub view Candidates() {
   // The gauges go underneath, so that they never hide a passing planet.
   for voter in Planet.all {
     <g data-tubes={voter.name} transform={moved_to(session.orrery.place(voter))}>
+      <Leader planet={voter} tags={session.tags}/>
       <Tubes voter={voter}/>
     </g>
   }
@@ -44,7 +48,7 @@ view Handshake(first: Planet, second: Planet) {
 // it's for, and not which element it hits.
 view Planets() {
   var pointer = Point {}
-  live aimed_at = planet_at(@pointer, session.orrery.places())
+  live aimed_at = planet_meant(@pointer)
 
   fn seize(event: PointerEvent) {
     if event.button != 0 { return }
@@ -82,17 +86,30 @@ view Candidate(planet: Planet, is_aimed_at: Bool) {
     style.color={planet.color}
     transform={moved_to(session.orrery.place(planet))}
   >
-    <circle class="handle" class.aimed-at={is_aimed_at} r="38"/>
+    <circle class="handle" class.aimed-at={is_aimed_at} r={handle_radius}/>
     <Body planet={planet}/>
-    <text y={planet.radius + 19.0}>{planet.title}</text>
+    <Name planet={planet} tags={session.tags}/>
   </g>
+}
+
+// A name may stand well away from its planet, and a press out there is for the name's owner.
+fn planet_meant(pointer: Point) -> Planet {
+  places = session.orrery.places()
+  nearest = planet_at(pointer, places)
+  if places.any(place => mm_between(pointer, place) <= handle_radius) { return nearest }
+  named = Planet.all.first_where(planet => {
+    spot = Vector.to(pointer.seen_from(places[Int(planet)]))
+    session.tags.name(planet).nearest_to(spot) == spot
+  })
+
+  named else nearest
 }
 
 fn sheet_box() -> page.Rect {
   page.rect(".drawing") else panic("the planets are always on the sheet")
 }
 
-fn mm_per_pixel(box: page.Rect) -> F64 { 2.0 * sheet.half_width / min(box.width, box.height) }
+fn mm_per_pixel(box: page.Rect) -> F64 { 2.0 * half_width / min(box.width, box.height) }
 
 fn place_on_sheet(event: PointerEvent) -> Point {
   box = sheet_box()
@@ -106,12 +123,11 @@ view Tubes(voter: Planet) {
   live rivals = Planet.all.filter(planet => planet != voter)
   live width = tube_width * F64(@rivals.size)
   live vote = session.poll.vote(voter)
+  live name = session.tags.name(voter)
+  live corner = @name.middle.minus(Vector { x: @width / 2.0, y: @name.half.y + 4.0 })
 
-  <g transform="translate({-@width / 2.0} {-voter.radius - 8.0}) scale(1 -1)">
-    <path
-      class="rack"
-      d="M-2 -2 V{tube_height + 1.0} H{@width + 2.0} V-2 Z M{@width / 2.0} -2 v-6"
-    />
+  <g transform="translate({@corner.x.to_fixed(1)} {@corner.y.to_fixed(1)}) scale(1 -1)">
+    <path class="rack" d="M-2 -2 V{tube_height + 1.0} H{@width + 2.0} V-2 Z"/>
     for i, rival in @rivals key i {
       middle = tube_width * (F64(i) + 0.5)
       level = tube_height * F64(session.poll.reading(voter, rival)) / 100.0

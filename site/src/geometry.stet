@@ -1,6 +1,9 @@
 // Places are counted in whole hairs, so that changing the point of view loses nothing to rounding.
 pub const hairs_per_mm = 100
 
+// The sheet has room for two of the longest arms end to end, so the scale never has to change.
+pub const half_width = 545.0
+
 // A place on the sheet or in the machine, in hairs, with y pointing down.
 pub data Point { x: Int = 0, y: Int = 0 }
 

@@ -3,4 +3,8 @@
 
 .pencil :global(.body) { stroke: color-mix(in srgb, currentColor 55%, white); }
 .pencil :global(.body :is(circle, .solid)) { fill: var(--deep); fill-opacity: 0.7; stroke-width: 3; stroke-dasharray: 9 5 3 5; }
-.pencil text { font: italic 600 15px var(--font-lettering); text-anchor: middle; }
+.pencil :global(text) { font-style: italic; text-transform: none; }
+
+@media (prefers-reduced-motion: no-preference) {
+  .pencil :global(:is(text, .leader)) { transition: transform 0.15s, d 0.15s; }
+}

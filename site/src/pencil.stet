@@ -2,16 +2,28 @@
 import ./ballots { Ballots }
 import ./bodies { Body }
 import ./drafting { moved_to }
+import ./names { Leader, Name }
 import ./planets { Planet }
 import ./rehearsal { Scene }
+import ./session
+import ./tags { Tags }
 
 pub view Sketch(scene: Scene) {
+  var tags = Tags(session.tags.font_size, 0.0)
+
+  task place_names {
+    restart on scene.places
+
+    @tags.settle(scene.places, session.orrery.ruler)
+  }
+
   <g class="sketch">
     <Ballots poll={scene.poll} places={scene.places}/>
     for planet in Planet.all {
       <g class="pencil" data-planet={planet.name} transform={moved_to(scene.places[Int(planet)])}>
+        <Leader planet={planet} tags={@tags}/>
         <Body planet={planet}/>
-        <text y={planet.radius + 19.0} fill={planet.color}>{planet.title}</text>
+        <Name planet={planet} tags={@tags}/>
       </g>
     }
   </g>

@@ -8,6 +8,7 @@ import ./planets { Planet }
 import ./race { beat_ms }
 import ./realm { Realm }
 import ./rehearsal { Scene, rehearse }
+import ./tags { Tags }
 
 // The page opens late in the old Sun's reign, so that the first election isn't long in coming.
 const opening_ms = 25_000
@@ -16,6 +17,9 @@ const opening_ms = 25_000
 const longest_frame_ms = 250
 
 const hurry_factor = 5
+
+const name_mm = 15.0
+const gauges_mm = 39.0
 
 pub type Pace = paused | steady | hurried
 
@@ -26,6 +30,8 @@ pub var pace: Pace = if Window.matches_media("(prefers-reduced-motion: reduce)")
 }
 
 var realm = Realm(Machine())
+
+pub var tags = Tags(name_mm, gauges_mm)
 
 // The planet whose arm the controls work on.
 pub var chosen = Planet.rime
@@ -48,7 +54,10 @@ pub live is_rehearsing = @cue is not none
 pub live scenes = if @is_rehearsing { rehearse(@orrery) } else { List<Scene>() }
 pub live scene = @cue.map(i => @scenes[i])
 
-task open_late { advance(opening_ms) }
+task open_late {
+  @realm.advance(opening_ms)
+  @tags.settle(@orrery.places(), @orrery.ruler)
+}
 
 task keep_time {
   run while @pace != :paused and @grip is none and not call_fixer.running and not @is_rehearsing
@@ -67,7 +76,14 @@ fn next_frame_ms() -> Int { (await Window.next_frame()).round().to_int_clamped()
 
 fn advance(ms: Int) {
   if ms >= @orrery.race.ms_to_bell() { @pace = :steady }
-  @realm.advance(ms)
+
+  var left = ms
+  while left > 0 {
+    step = min(left, @orrery.race.ms_to_beat())
+    @realm.advance(step)
+    @tags.follow(@orrery, step)
+    left -= step
+  }
 }
 
 pub fn toggle_pause() {

@@ -1,7 +1,11 @@
 .drawing { display: block; width: 100%; height: 100%; overflow: visible; user-select: none; touch-action: none; }
-.rehearsing .real { opacity: 0.3; }
 .ink { stroke-width: 1.8; stroke-opacity: 0.85; }
 .old-ink { stroke-width: 1.5; stroke-opacity: 0.1; animation: drying 5s ease-in; }
+
+.rehearsing .real { opacity: 0.35; }
+
+/* Two sets of names would pile up. */
+.rehearsing :global(:is(.candidate text, [data-tubes])) { visibility: hidden; }
 
 @keyframes drying {
   from { stroke-opacity: 0.85; }

@@ -5,13 +5,11 @@ import ./bodies { Crown, OldSun }
 import ./candidates { Candidates }
 import ./dial { Dial }
 import ./drafting { line_between, moved_to }
+import ./geometry { half_width }
 import ./pencil { Sketch }
 import ./petals { Petals }
 import ./planets { Planet }
 import ./session
-
-// There's room for two of the longest arms end to end, so the scale never has to change.
-pub const half_width = 545.0
 
 // How long the ballots stay on the sheet after a bell.
 const ballots_ms = 3000
