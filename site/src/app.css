@@ -44,6 +44,8 @@ header p { margin: 0; }
 
   /* Otherwise the browser leaves a control under the sheet when it gets the focus. */
   :global(:root:not(:has(.stage :focus))) { scroll-padding-top: calc(var(--stage-height) + 0.5rem); }
+  :global(:root:has(#cue):not(:has(.stage :focus))) { scroll-padding-top: calc(var(--stage-height) + 4rem); }
+  :global(:root:has(#cue:focus):not(:has(.stage :focus))) { scroll-padding-top: 0; }
 
   main { display: block; margin: 0; border: 0; outline: 0; }
   header { gap: 0.3rem; padding-block: 0.7rem; }
@@ -58,6 +60,13 @@ header p { margin: 0; }
     background: var(--paper);
   }
 
+  /* A rehearsal's slider stays under the sheet, while its lanes scroll away with the rest. */
+  main > :global(section.prompter) { display: contents; }
+  main :global(.prompter .slider) { position: sticky; top: var(--stage-height); z-index: 4; }
+
+  /* The forecast comes before the gears, so that it's on the first screen. */
+  .desk :global(.forecast) { order: -1; }
+
   /* The zoom buttons that do nothing would cover the caption. */
-  .stage :global(button:is(:disabled, [aria-disabled=true])) { display: none; }
+  .stage :global(button:is(:disabled, [aria-disabled=true]):not(.clock *)) { display: none; }
 }

@@ -143,3 +143,38 @@ test "in every layout, each control can be seen when the keyboard reaches it, fr
     }
   }
 }
+
+test "on a phone the names are readable, and the forecast's winner is on the first screen" {
+  set_time_limit(2m)
+  tab = open_page()
+  tab.resize(390, 800)
+  for drawn in [".candidate", ".pencil"] {
+    for planet in Planet.all {
+      expect tab.bounding_box(css("{drawn}[data-planet={planet.name}] text")).height >= 13.0
+    }
+
+    winner = tab.bounding_box(css(".forecast b"))
+    expect tab.bounding_box(css("main")).y == 0.0 and winner.y + winner.height <= 800.0
+    tab.click("Rehearse")
+  }
+}
+
+test "the whole sheet stays put and in view while the slider or the gears are used" {
+  set_time_limit(2m)
+  tab = open_page()
+  (width, height) = each((390, 800), (1440, 900))
+  tab.resize(width, height)
+  before = tab.bounding_box(css(".drawing"))
+  tab.click("Rehearse")
+  expect tab.bounding_box(css(".drawing")) == before
+  for control in ["48 teeth", "Unrig", "Moment to rehearse", "Arm", "8 teeth"] {
+    tab.focus(control)
+    sheet = tab.bounding_box(css(".drawing"))
+    (used, slider) = (tab.bounding_box(control), tab.bounding_box("Moment to rehearse"))
+    expect [sheet, used, slider].all(box => box.y >= 0.0 and box.y + box.height <= F64(height))
+    expect not sheet.overlaps(used) and not sheet.overlaps(slider)
+    expect used == slider or not used.overlaps(slider)
+  }
+
+  expect not tab.overflows_horizontally(css("html"))
+}

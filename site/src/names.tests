@@ -18,7 +18,8 @@ fn check_clear(tab: BrowserTab, selectors: [Text]) {
 test "the names and gauges that are drawn keep clear of each other and of the crown" {
   set_time_limit(4m)
   tab = open_page()
-  tab.resize(1440, 900)
+  (width, height) = each((1440, 900), (390, 800))
+  tab.resize(width, height)
 
   // Bombast and Duchess pass after 1.25 s, and Bombast is crowned after 15.
   for time in [0s, 1.25s, 5s, 9s, 1s, 6s] {

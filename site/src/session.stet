@@ -18,7 +18,9 @@ const longest_frame_ms = 250
 
 const hurry_factor = 5
 
+// On a phone, the larger lettering comes to about 12 pixels.
 const name_mm = 15.0
+const large_name_mm = 34.0
 const gauges_mm = 39.0
 
 pub type Pace = paused | steady | hurried
@@ -56,7 +58,23 @@ pub live scene = @cue.map(i => @scenes[i])
 
 task open_late {
   @realm.advance(opening_ms)
+  letter_afresh()
+}
+
+fn name_size() -> F64 {
+  if Window.matches_media("(max-width: 600px), (max-height: 500px)") { large_name_mm } else { name_mm }
+}
+
+fn letter_afresh() {
+  @tags = Tags(name_size(), gauges_mm)
   @tags.settle(@orrery.places(), @orrery.ruler)
+}
+
+task letter_to_fit {
+  loop {
+    await Window.wait_for(["resize"])
+    if name_size() != @tags.font_size { letter_afresh() }
+  }
 }
 
 task keep_time {

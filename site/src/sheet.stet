@@ -42,7 +42,7 @@ pub view Sheet() {
       }
       <Candidates/>
     </g>
-    if session.scene is some(scene) { <Sketch scene={scene}/> }
+    if session.scene is some(scene) { <Sketch key="{session.tags.font_size}" scene={scene}/> }
   </svg>
 }
 

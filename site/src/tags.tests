@@ -58,7 +58,7 @@ fn collision_course() -> Machine {
 
 test "small or large, the tags keep clear of each other and the crown, and don't jump or shiver" {
   set_time_limit(2m)
-  found = survey(each(Machine(), collision_course()), each(15.0, 33.0))
+  found = survey(each(Machine(), collision_course()), each(15.0, 34.0))
   expect found.deepest_overlap == 0.0
 
   // That's less than half the height of a tag, and one in a thousand of their moves.
@@ -68,12 +68,12 @@ test "small or large, the tags keep clear of each other and the crown, and don't
 test "six planets in one spot have their tags spread out" {
   set_time_limit(2m)
   pack = Machine { arms: [Arm(Setting { gear: 2, length: each(60, 250) }); 6] }
-  found = survey(pack, each(15.0, 33.0))
+  found = survey(pack, each(15.0, 34.0))
   expect found.deepest_overlap == 0.0 and found.shivers < 33
 }
 
 test "names that are settled on a still picture are clear, wherever they were before" {
-  var orrery = Orrery(Machine()), tags = Tags(each(15.0, 33.0), 0.0)
+  var orrery = Orrery(Machine()), tags = Tags(each(15.0, 34.0), 0.0)
   beats = each(1, 37)
   for _ in 0..400 {
     for _ in 0..beats { _ = orrery.run(50) }
