@@ -1,34 +1,66 @@
 // An arrow on the sheet from each voter to its choice.
+import ./boxes { Vector }
 import ./election { Poll }
 import ./geometry { Point, mm_between, to_mm }
 import ./planets { Planet }
 
 const barb_mm = 17.0
 
+// `curve` is a cubic Bézier's four points. `backward` is the way back from its tip, in degrees.
+data Arrow { key voter: Planet, choice: Planet, curve: [Point; 4], backward: F64 }
+
 pub view Ballots(poll: Poll, places: [Point]) {
-  for voter in Planet.all {
-    choice = poll.vote(voter) else continue
-    path = arrow(places[Int(voter)], voter.radius, places[Int(choice)], choice.radius + 5.0)
-    <g class="ballot" data-from={voter.name} data-to={choice.name}>
-      <path class="halo" d={path}/>
-      <path class="arrow" d={path} stroke={voter.color}/>
-    </g>
+  live cast = arrows_for(poll, places)
+
+  <path class="halo" d={@cast.map(arrow => arrow.path()).join(" ")}/>
+  for arrow in @cast {
+    <path
+      class="ballot"
+      data-from={arrow.voter.name}
+      data-to={arrow.choice.name}
+      d={arrow.path()}
+      stroke={arrow.voter.color}
+    />
   }
 }
 
-// An arrow between the rims of two circles. It bows to its left, so that two who back each other
-// have one each, and becomes a loop where there's no room between them.
-fn arrow(from: Point, from_radius: F64, to: Point, to_radius: F64) -> Text {
+pub fn points_along_arrows(poll: Poll, places: [Point]) -> List<Vector> {
+  arrows_for(poll, places).flat_map(arrow => List.filled_by(9, i => arrow.point_at(F64(i) / 8.0)))
+}
+
+fn arrows_for(poll: Poll, places: [Point]) -> List<Arrow> {
+  Planet.all.filter_map(voter => poll.vote(voter).map(choice => Arrow(voter, choice, places)))
+}
+
+// An arrow goes from rim to rim. It bows to its left, so that two who back each other have one
+// each, and becomes a loop where there's no room between them.
+fn Arrow.new(voter: Planet, choice: Planet, places: [Point]) -> Arrow {
+  (from, to) = (places[Int(voter)], places[Int(choice)])
   span = mm_between(from, to)
   heading = F64(to.y - from.y).atan2(F64(to.x - from.x)).to_degrees()
   bow = max(115.0 - 0.8 * span, 18.0)
   handle = max(span / 4.0, 55.0 - span / 4.0)
-  (leaving, arriving) = (heading - bow, heading + 180.0 + bow)
-  (tail, tip) = (from.moved(from_radius, leaving), to.moved(to_radius, arriving))
-  shaft =
-    "M{at(tail)} C{at(tail.moved(handle, leaving))} {at(tip.moved(handle, arriving))} {at(tip)}"
-  barbs = [-28.0, 28.0].map(turn => "M{at(tip.moved(barb_mm, arriving + turn))} L{at(tip)}")
-  "{shaft} {barbs.join(" ")}"
+  (leaving, backward) = (heading - bow, heading + 180.0 + bow)
+  (tail, tip) = (from.moved(voter.radius, leaving), to.moved(choice.radius + 5.0, backward))
+  curve = [tail, tail.moved(handle, leaving), tip.moved(handle, backward), tip]
+  Arrow { voter, choice, curve, backward }
+}
+
+fn Arrow.point_at(self, share: F64) -> Vector {
+  var points = @curve.map(point => Vector.to(point))
+  for left in reverse 1..4 {
+    for i in 0..left {
+      points[i] = points[i].plus(points[i + 1].minus(points[i]).times(share))
+    }
+  }
+
+  points[0]
+}
+
+fn Arrow.path(self) -> Text {
+  tip = @curve[3]
+  barbs = [-28.0, 28.0].map(turn => "M{at(tip.moved(barb_mm, @backward + turn))} L{at(tip)}")
+  "M{at(@curve[0])} C{at(@curve[1])} {at(@curve[2])} {at(tip)} {barbs.join(" ")}"
 }
 
 fn at(place: Point) -> Text { "{to_mm(place.x)} {to_mm(place.y)}" }

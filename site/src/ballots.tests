@@ -21,6 +21,6 @@ test "each bell shows its own ballots for three seconds, between the moving plan
 }
 
 test "an arrow between two planets in the very same place is a loop outside them" {
-  expect arrow(Point {}, 10.0, Point {}, 10.0)
-    .starts_with("M-4.23 -9.06 C-27.47 -58.91 27.47 -58.91 4.23 -9.06")
+  arrow = Arrow(:vesper, :moss, [Point {}; 6])
+  for tenths in 1..10 { expect arrow.point_at(F64(tenths) / 10.0).length() > 25.0 }
 }

@@ -1,5 +1,5 @@
 // A rehearsal's scene, sketched over the real machine.
-import ./ballots { Ballots }
+import ./ballots { Ballots, points_along_arrows }
 import ./bodies { Body }
 import ./drafting { moved_to }
 import ./names { Leader, Name }
@@ -12,9 +12,10 @@ pub view Sketch(scene: Scene) {
   var tags = Tags(session.tags.font_size, 0.0)
 
   task place_names {
-    restart on scene.places
+    restart on scene
 
-    @tags.settle(scene.places, session.orrery.ruler)
+    arrows = points_along_arrows(scene.poll, scene.places)
+    @tags.settle(scene.places, session.orrery.ruler, arrows: arrows)
   }
 
   <g class="sketch">

@@ -59,7 +59,7 @@ pub fn arrows(tab: BrowserTab, drawn: Str) -> Text {
     if tab.count(css(ballot)) == 0 { return "-" }
     name = tab.attribute(css(ballot), "data-to") else ""
     choice = Planet.from_name(name) else panic("the arrow is to nobody")
-    path = tab.attribute(css("{ballot} .arrow"), "d") else ""
+    path = tab.attribute(css(ballot), "d") else ""
     numbers = path[1..].replace("C", "").words().list()[..8].filter_map(word => word.to_float())
     for (planet, at) in [(voter, 0), (choice, 6)] {
       place = transform_of(tab, "{drawn}[data-planet={planet.name}]")

@@ -9,6 +9,7 @@ import ./race { beat_ms }
 
 const margin = 4.0
 const crown_radius = 66.0
+const arrow_radius = 8.0
 const glide_mm_per_ms = 0.5
 const beats_ahead = 16
 const rethink_ms = 2 * beat_ms
@@ -23,6 +24,7 @@ const berths_per_ring = 12
 // What a berth costs for each millimeter, where 1 is the cost of overlapping another tag.
 const cost_of_hiding_crown = 2.0
 const cost_of_hiding_planet = 0.3
+const cost_of_hiding_arrow = 0.1
 const cost_of_gap = 0.06
 const cost_of_gliding = 0.005
 
@@ -30,8 +32,8 @@ const cost_of_gliding = 0.005
 const discount = 0.85
 const least_saving = 0.3
 
-// Where the planets and the crown are at one moment.
-data Glimpse { places: List<Vector>, crown: Vector }
+// Where the planets and the crown are at one moment, and some points along any arrows.
+data Glimpse { places: List<Vector>, crown: Vector, arrows: List<Vector> = [] }
 
 // The old Sun is in the middle for as long as it has the crown.
 fn Glimpse.new(places: [Point], ruler: Planet?) -> Glimpse {
@@ -94,8 +96,8 @@ pub fn Tags.name(self, planet: Planet) -> Rect {
 }
 
 // Lays out a still picture, and leaves each tag where it is if that will do.
-pub fn Tags.settle(edit self, places: [Point], ruler: Planet?) {
-  still = [Glimpse(places, ruler)]
+pub fn Tags.settle(edit self, places: [Point], ruler: Planet?, arrows: [Vector] = []) {
+  still = [Glimpse { ..Glimpse(places, ruler), arrows }]
 
   // With a minute to get there, every berth is within reach.
   for _ in 0..rounds { @choose_berths(still, 60_000) }
@@ -168,6 +170,10 @@ fn Tags.crowding(
       if j != i {
         cost += box.way_off(@tags[j].box_at(glimpse.places[j], ms: ms)).length()
       }
+    }
+
+    for point in glimpse.arrows {
+      cost += cost_of_hiding_arrow * box.way_off_circle(point, arrow_radius).length()
     }
 
     total += weight * cost

@@ -1,3 +1,4 @@
+import ./ballots { points_along_arrows }
 import ./machine { Arm, Machine, Setting }
 
 data Survey { deepest_overlap: F64 = 0.0, longest_step: F64 = 0.0, shivers: Int = 0 }
@@ -77,7 +78,18 @@ test "names that are settled on a still picture are clear, wherever they were be
   beats = each(1, 37)
   for _ in 0..400 {
     for _ in 0..beats { _ = orrery.run(50) }
-    tags.settle(orrery.places(), orrery.ruler)
+    arrows = points_along_arrows(orrery.race.gauges.poll(), orrery.places())
+    tags.settle(orrery.places(), orrery.ruler, arrows: arrows)
     expect deepest_overlap(tags, orrery) == 0.0
   }
+}
+
+test "a name gives up its berth to an arrow, and doesn't go back for no reason" {
+  places = [-400, -200, 200, 400, -300, 300].map(mm => Point.from_mm(F64(mm), F64(mm % 200) * 3.0))
+  var tags = Tags(15.0, 0.0)
+  first = tags.name(:cinder)
+  tags.settle(places, none, arrows: [Vector.to(places[0]).plus(first.middle)])
+  second = tags.name(:cinder)
+  tags.settle(places, none)
+  expect second.nearest_to(first.middle) != first.middle and tags.name(:cinder) == second
 }
