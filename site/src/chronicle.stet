@@ -92,6 +92,10 @@ pub fn Chronicle.follow(edit self, edit orrery: Orrery, ms: Int) {
   // However many bells strike, the arms just go on as they were set.
   claim orrery.race.machine.has_run(old orrery.race.machine, max(ms, 0))
 
+  claim every start: Orrery {
+    if (old orrery).follows_from(start) and ms_since_bell < term_ms { orrery.follows_from(start) }
+  }
+
   var left = ms
   while left >= orrery.race.ms_to_beat() {
     invariant left == ms or 0 <= left < ms

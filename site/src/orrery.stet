@@ -3,7 +3,7 @@ import ./election { Poll }
 import ./geometry { Point }
 import ./machine { Machine, Setting, cycle_ms }
 import ./planets { Planet }
-import ./race { Race, term_ms }
+import ./race { Race, arms_reach_the_bell, term_ms }
 
 // A winner takes this long to be carried to the middle, which leaves one cycle for its flower.
 pub const procession_ms = term_ms - cycle_ms
@@ -46,7 +46,11 @@ pub fn Orrery.place(self, planet: Planet) -> Point {
 }
 
 // These are in the order of the ballot.
-pub fn Orrery.places(self) -> List<Point> { Planet.all.map(planet => @place(planet)) }
+pub fn Orrery.places(self) -> List<Point> {
+  claim every planet: Planet { result.get(Int(planet)) == @place(planet) }
+
+  Planet.all.map(planet => @place(planet))
+}
 
 pub fn Orrery.axle(self) -> Point {
   // The axle swings with the planets, so none of them ever comes off its arm.
@@ -65,6 +69,30 @@ pub proof fn office_keeps_distances(orrery: Orrery, a: Planet, b: Planet) {
     == orrery.race.machine.place(a).x - orrery.race.machine.place(b).x
   claim orrery.place(a).y - orrery.place(b).y
     == orrery.race.machine.place(a).y - orrery.race.machine.place(b).y
+}
+
+// This is what `start` becomes later in the same term, if nobody touches the machine.
+pub spec fn Orrery.follows_from(self, start: Orrery) -> Bool {
+  @race.follows_from(start.race) and @ruler == start.ruler and @predecessor == start.predecessor
+}
+
+// If nobody touches the machine, the planet is at this place when the bell strikes, as seen from
+// the present ruler.
+pub spec fn Orrery.strikes_with(self, planet: Planet, place: Point) -> Bool {
+  opaque
+
+  ms = @race.ms_to_bell()
+  tip = @race.machine.arm(planet).tip_in(ms)
+  center = if @ruler is some(ruler) { @race.machine.arm(ruler).tip_in(ms) } else { Point {} }
+  place.x == tip.x - center.x and place.y == tip.y - center.y
+}
+
+proof fn strikes_on_course(start: Orrery, from: Orrery, to: Orrery) {
+  require from.follows_from(start) and to.center() == to.seat_of(from.ruler)
+  require to.race.machine.has_run(from.race.machine, from.race.ms_to_bell())
+  claim every planet: Planet { start.strikes_with(planet, to.place(planet)) }
+
+  arms_reach_the_bell(start.race, from.race, to.race.machine)
 }
 
 // Runs no further than the next beat, and returns the final poll if the bell strikes.
@@ -92,12 +120,30 @@ pub fn Orrery.run(edit self, ms: Int) -> Poll? {
     }
   }
 
+  claim every start: Orrery {
+    if (old self).follows_from(start) and result is none { @follows_from(start) }
+  }
+
   // At the stroke itself the old ruler is still in the middle, so the picture doesn't jump either.
   claim if result is not none { @center() == @seat_of(old @ruler) }
+
+  claim every start: Orrery {
+    if (old self).follows_from(start) and result is not none {
+      every planet: Planet { start.strikes_with(planet, @place(planet)) }
+    }
+  }
 
   poll = try @race.run(ms)
   @predecessor = @ruler
   @ruler = poll.winner()
+  prove every start: Orrery {
+    if (old self).follows_from(start) {
+      every planet: Planet { start.strikes_with(planet, @place(planet)) }
+    }
+  } by {
+    if (old self).follows_from(start) { strikes_on_course(start, old self, self) }
+  }
+
   poll
 }
 

@@ -59,6 +59,18 @@ pub spec fn Race.is_heading_for(self, poll: Poll) -> Bool {
   }
 }
 
+// This is what `start` becomes later in the same term, if nobody touches the machine.
+pub spec fn Race.follows_from(self, start: Race) -> Bool {
+  opaque
+
+  ms = @elapsed_ms - start.elapsed_ms
+  ms >= 0 and @machine.has_run(start.machine, ms) and every voter: Planet {
+    every other: Planet {
+      @gauges.level(voter, other) == start.level_at(voter, other, @elapsed_ms / beat_ms)
+    }
+  }
+}
+
 // Runs no further than the next beat. If the bell strikes, this returns what the gauges read just
 // before they were emptied.
 pub fn Race.run(edit self, ms: Int) -> Poll? {
@@ -90,6 +102,10 @@ pub fn Race.run(edit self, ms: Int) -> Poll? {
       == if result is none { @is_heading_for(poll) } else { result == some(poll) }
   }
 
+  claim every start: Race {
+    if (old self).follows_from(start) and result is none { @follows_from(start) }
+  }
+
   @machine.run(ms)
   @elapsed_ms += ms
   if @elapsed_ms == term_ms {
@@ -100,6 +116,12 @@ pub fn Race.run(edit self, ms: Int) -> Poll? {
 
   if @elapsed_ms % beat_ms == 0 { @gauges.canvass(@machine.arms.map(arm => arm.tip())) }
   proof race_stays_on_course(old self, self)
+  prove every start: Race {
+    if (old self).follows_from(start) { @follows_from(start) }
+  } by {
+    if (old self).follows_from(start) { still_follows(start, old self, self) }
+  }
+
   none
 }
 

@@ -1,4 +1,4 @@
-// The steps by which a forecast is proved to come true.
+// The steps by which a forecast and a rehearsal are proved to come true.
 part of race
 
 // What `Race.run` does when the bell doesn't strike.
@@ -48,4 +48,39 @@ proof fn last_beat_decides(race: Race) {
   claim every poll: Poll { race.is_heading_for(poll) == (poll == race.gauges.poll()) }
 
   prove race.is_heading_for(race.gauges.poll())
+}
+
+pub proof fn follows_from_itself(race: Race) { claim race.follows_from(race) }
+
+proof fn still_follows(start: Race, from: Race, to: Race) {
+  require from.follows_from(start) and to.has_campaigned(from)
+  claim to.follows_from(start)
+
+  ms = to.elapsed_ms - start.elapsed_ms
+  prove to.machine.has_run(start.machine, ms)
+  prove every planet: Planet {
+    to.machine.place(planet) == start.machine.arm(planet).tip_in(ms)
+  } by {
+    stays_on_course(start.machine.arm(planet), to.machine.arm(planet), ms, 0)
+  }
+}
+
+// However the time was cut into frames, a race that's left alone is the same at the same moment.
+pub proof fn has_one_future(start: Race, first: Race, second: Race) {
+  require first.follows_from(start) and second.follows_from(start)
+  require first.elapsed_ms == second.elapsed_ms
+  claim first == second
+}
+
+pub proof fn arms_reach_the_bell(start: Race, from: Race, at_bell: Machine) {
+  require from.follows_from(start) and at_bell.has_run(from.machine, from.ms_to_bell())
+  claim every planet: Planet {
+    at_bell.place(planet) == start.machine.arm(planet).tip_in(start.ms_to_bell())
+  }
+
+  prove every planet: Planet {
+    at_bell.place(planet) == start.machine.arm(planet).tip_in(start.ms_to_bell())
+  } by {
+    stays_on_course(start.machine.arm(planet), at_bell.arm(planet), start.ms_to_bell(), 0)
+  }
 }

@@ -45,6 +45,11 @@ pub fn Realm.advance(edit self, ms: Int) {
       and @chronicle.caption(reign + 1).3 == some(old @forecast)
   }
 
+  // Until the bell, it keeps to the course that any earlier rehearsal has shown.
+  claim every start: Orrery {
+    if (old @orrery).follows_from(start) and ms_since_bell < term_ms { @orrery.follows_from(start) }
+  }
+
   // A reign keeps its caption and its count, even as it ends.
   claim @chronicle.caption(reign) == (old @chronicle).caption(reign)
 

@@ -62,7 +62,11 @@ task open_late {
 }
 
 fn name_size() -> F64 {
-  if Window.matches_media("(max-width: 600px), (max-height: 500px)") { large_name_mm } else { name_mm }
+  if Window.matches_media("(max-width: 600px), (max-height: 500px)") {
+    large_name_mm
+  } else {
+    name_mm
+  }
 }
 
 fn letter_afresh() {
