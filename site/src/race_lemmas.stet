@@ -60,8 +60,6 @@ proof fn still_follows(start: Race, from: Race, to: Race) {
   prove to.machine.has_run(start.machine, ms)
   prove every planet: Planet {
     to.machine.place(planet) == start.machine.arm(planet).tip_in(ms)
-  } by {
-    stays_on_course(start.machine.arm(planet), to.machine.arm(planet), ms, 0)
   }
 }
 
