@@ -1,4 +1,4 @@
-import ./machine { Arm }
+import ./machine { Arm, Nudge }
 
 // Each arm has a setting, and starts so many percent of the way round.
 fn machine_of(arms: [(Setting, u8); 6]) -> Machine {
@@ -67,6 +67,16 @@ test "any planet can win each of the first eight elections, asked for 2, 5 or 30
   race = race_after(Machine(), 800 * each(0..8) + 20 * each(2, 5, 30))
   expect not race.gauges.is_empty()
   for favorite in Planet.all { expect can_win(race, favorite) }
+}
+
+test "the fixer allows for nudges that have yet to be made" (
+  nudges: List<(Planet, Nudge)>,
+  favorite: Planet,
+) {
+  set_time_limit(2m)
+  var race = race_after(Machine(), 500)
+  for (planet, nudge) in nudges { race.nudge(planet, nudge) }
+  expect can_win(race, favorite)
 }
 
 test "any planet can win when all six start in one spot, on one setting" {

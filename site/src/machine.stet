@@ -9,6 +9,16 @@ pub const cycle_ms = 37_000
 // An arm slides to a new length at this speed, so that tinkering can't make a planet jump.
 pub const slide_hairs_per_ms = 8
 
+// Angles are counted clockwise in ticks, which are fine enough that both a nudge and a gear's turn
+// in a millisecond are whole numbers of them.
+const nudges_per_turn = 12
+pub const ticks_per_turn = nudges_per_turn * cycle_ms
+const ticks_per_nudge = ticks_per_turn / nudges_per_turn
+const half_turn = ticks_per_turn / 2
+
+// A nudge can't make a planet jump either. It swings the arm round in a quarter of a second.
+const swing_ticks_per_ms = ticks_per_nudge / 250
+
 pub const shortest_arm = 60
 pub const longest_arm = 250
 
@@ -26,26 +36,47 @@ pub const gears: List<Gear> = [2, 3, 4, 5, 7, 8, 10, 12]
 // All that a tinkerer may choose about one arm. An arm that isn't reversed turns clockwise.
 pub data Setting { gear: Gear, length: Length, is_reversed: Bool = false }
 
+// In ticks a millisecond.
 pub fn Setting.speed(self) -> Int {
-  if @is_reversed { -@gear } else { @gear }
+  (if @is_reversed { -@gear } else { @gear }) * (ticks_per_turn / cycle_ms)
 }
 
-// `travel` is how far the arm has turned, where `cycle_ms` is once round. `extent` is how long it
-// is now, in hairs, which trails behind its setting.
-pub type Arm { pub readonly setting: Setting, pub readonly travel: Int, pub readonly extent: Int }
+pub type Nudge = counterclockwise | clockwise
+
+pub fn Nudge.ticks(self) -> Int {
+  claim result * 360 == (if self == :clockwise { 30 } else { -30 }) * ticks_per_turn
+
+  if self == :clockwise { ticks_per_nudge } else { -ticks_per_nudge }
+}
+
+// `travel` is how far the arm has turned, and `owed` is how far its nudges have yet to swing it,
+// both in ticks. `extent` is how long it is now, in hairs, which trails behind its setting.
+pub type Arm {
+  pub readonly setting: Setting,
+  pub readonly travel: Int,
+  pub readonly owed: Int,
+  pub readonly extent: Int,
+}
   claim shortest_arm * hairs_per_mm <= @extent <= longest_arm * hairs_per_mm
+  claim -half_turn < @owed <= half_turn
 
 pub fn Arm.new(setting: Setting, percent_round: Int = 0) -> Arm {
-  Arm { setting, travel: cycle_ms * percent_round / 100, extent: setting.length * hairs_per_mm }
+  travel = ticks_per_turn * percent_round / 100
+  Arm { setting, travel, owed: 0, extent: setting.length * hairs_per_mm }
 }
 
-pub fn Arm.degrees(self) -> F64 { F64(@travel) * 360.0 / F64(cycle_ms) }
+pub fn to_degrees(ticks: Int) -> F64 { F64(ticks) * 360.0 / F64(ticks_per_turn) }
+
+pub fn Arm.degrees(self) -> F64 { to_degrees(@travel) }
 
 // Whole turns are dropped before anything is rounded, so an arm comes back to the very same place.
-pub fn Arm.tip(self) -> Point { tip_at(@extent, @travel.floor_mod(cycle_ms)) }
+pub fn Arm.tip(self) -> Point { tip_at(@extent, @travel.floor_mod(ticks_per_turn)) }
 
-fn tip_at(extent: Int, travel: Int) -> Point {
-  Point.polar(extent, F64(travel) * 360.0 / F64(cycle_ms))
+fn tip_at(extent: Int, travel: Int) -> Point { Point.polar(extent, to_degrees(travel)) }
+
+// How much of what it's owed the arm swings through in this long.
+spec fn Arm.swing_in(self, ms: Int) -> Int {
+  max(-swing_ticks_per_ms * ms, min(@owed, swing_ticks_per_ms * ms))
 }
 
 // Where the tip will be after this long, if nobody touches the arm.
@@ -57,7 +88,7 @@ pub spec fn Arm.tip_in(self, ms: Int) -> Point {
   (goal, slide) = (@setting.length * hairs_per_mm, slide_hairs_per_ms * ms)
   tip_at(
     max(@extent - slide, min(goal, @extent + slide)),
-    (@travel + @setting.speed() * ms).floor_mod(cycle_ms),
+    (@travel + @setting.speed() * ms + @swing_in(ms)).floor_mod(ticks_per_turn),
   )
 }
 
@@ -67,19 +98,22 @@ pub proof fn stays_on_course(from: Arm, to: Arm, ms: Int, further: Int) {
   claim to.tip_in(further) == from.tip_in(ms + further)
 }
 
-// This is why a flower closes, so long as no arm is still sliding when the pens come down.
+// This is why a flower closes, so long as no arm is still sliding or swinging when the pens come
+// down.
 pub proof fn comes_round_in_a_cycle(arm: Arm) {
-  require arm.extent == arm.setting.length * hairs_per_mm
+  require arm.extent == arm.setting.length * hairs_per_mm and arm.owed == 0
   claim arm.tip_in(cycle_ms) == arm.tip()
 }
 
-// The arm has turned at its gear's speed for this long, and slid toward the length that it's set
-// to.
+// The arm has turned at its gear's speed for this long, swung through what it could of its nudges,
+// and slid toward the length that it's set to.
 pub spec fn Arm.has_run(self, from: Arm, ms: Int) -> Bool {
-  turn = if from.setting.is_reversed { from.travel - @travel } else { @travel - from.travel }
+  geared = @travel - from.travel - from.swing_in(ms)
+  turn = if from.setting.is_reversed { -geared } else { geared }
   (goal, slide) = (from.setting.length * hairs_per_mm, slide_hairs_per_ms * ms)
   @setting == from.setting
-    and turn == from.setting.gear * ms
+    and turn == from.setting.gear * ms * (ticks_per_turn / cycle_ms)
+    and @owed == from.owed - from.swing_in(ms)
     and @extent == max(from.extent - slide, min(goal, from.extent + slide))
 }
 
@@ -87,12 +121,29 @@ pub fn Arm.after(self, ms: Int) -> Arm {
   require ms >= 0
   claim result.has_run(self, ms)
   claim result.setting == @setting
-  claim (result.travel - @travel).abs() <= 12 * ms
   claim (result.extent - @extent).abs() <= slide_hairs_per_ms * ms
+
+  // A gear gives at most 12 turns in a cycle, and nudges add at most 30° in 250 ms.
+  claim (result.travel + result.owed - @travel - @owed).abs() * cycle_ms <= 12 * ticks_per_turn * ms
+  claim (result.owed - @owed).abs() * 360 * 250 <= 30 * ticks_per_turn * ms
 
   most = slide_hairs_per_ms * ms
   slide = (@setting.length * hairs_per_mm - @extent).clamp(-most, most)
-  Arm { setting: @setting, travel: @travel + @setting.speed() * ms, extent: @extent + slide }
+  swing = @owed.clamp(-swing_ticks_per_ms * ms, swing_ticks_per_ms * ms)
+  Arm {
+    setting: @setting,
+    travel: @travel + @setting.speed() * ms + swing,
+    owed: @owed - swing,
+    extent: @extent + slide,
+  }
+}
+
+// What's owed is made up by the shorter way round, so no pile of nudges takes long to arrive.
+pub fn Arm.nudged(self, nudge: Nudge) -> Arm {
+  claim result.setting == @setting and result.travel == @travel and result.extent == @extent
+  claim (result.owed - @owed - nudge.ticks()) % ticks_per_turn == 0
+
+  Arm { ..self, owed: half_turn - (half_turn - @owed - nudge.ticks()).floor_mod(ticks_per_turn) }
 }
 
 pub data Machine { arms: [Arm; planet_count] }
@@ -147,4 +198,12 @@ pub fn Machine.adjust(edit self, planet: Planet, setting: Setting) {
   claim every other: Planet { @place(other) == old @place(other) }
 
   @arms[Int(planet)].setting = setting
+}
+
+pub fn Machine.nudge(edit self, planet: Planet, nudge: Nudge) {
+  claim @arm(planet) == (old @arm(planet)).nudged(nudge)
+  claim every other: Planet { other == planet or @arm(other) == old @arm(other) }
+  claim every other: Planet { @place(other) == old @place(other) }
+
+  @arms[Int(planet)] = @arm(planet).nudged(nudge)
 }

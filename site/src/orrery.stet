@@ -1,7 +1,7 @@
 // The machine as it lies on the sheet. Taking office changes this point of view, and nothing else.
 import ./election { Poll }
 import ./geometry { Point }
-import ./machine { Machine, Setting, cycle_ms }
+import ./machine { Machine, Nudge, Setting, cycle_ms }
 import ./planets { Planet }
 import ./race { Race, arms_reach_the_bell, term_ms }
 
@@ -147,7 +147,8 @@ pub fn Orrery.run(edit self, ms: Int) -> Poll? {
   poll
 }
 
-// Tinkering moves no arm, buys no goodwill and no time, and unseats nobody.
+// A new setting moves no arm, gives or takes back no nudge, buys no goodwill and no time, and
+// unseats nobody.
 pub spec fn Orrery.differs_only_in_settings(self, from: Orrery) -> Bool {
   @race.differs_only_in_settings(from.race)
     and @ruler == from.ruler
@@ -164,4 +165,11 @@ pub fn Orrery.adjust(edit self, planet: Planet, setting: Setting) {
   claim @differs_only_in_settings(old self)
 
   @race.adjust(planet, setting)
+}
+
+pub fn Orrery.nudge(edit self, planet: Planet, nudge: Nudge) {
+  claim @race.differs_only_by(old @race, planet, nudge) and @ruler == old @ruler
+  claim every other: Planet { @place(other) == old @place(other) }
+
+  @race.nudge(planet, nudge)
 }

@@ -63,3 +63,38 @@ test "a procession starts and ends without a jolt, from one millisecond to the n
     }
   }
 }
+
+test "no planet leaps when nudges pile up on the fastest arms, in a procession or out of it" (
+  piles: List<(Planet, Nudge, u8)>,
+) {
+  var orrery = Orrery(Machine())
+  for i, planet in Planet.all {
+    orrery.adjust(planet, Setting { gear: 12, length: 250, is_reversed: i % 2 == 0 })
+  }
+
+  while orrery.race.ms_to_bell() > 1000 { _ = orrery.run(50) }
+  for step in 0..1000 {
+    before = orrery.places()
+    if step % 20 == 0 and piles.get(step / 20) is some((planet, nudge, presses)) {
+      for _ in 0..=presses { orrery.nudge(planet, nudge) }
+      expect orrery.places() == before
+    }
+
+    // Two swings add 1.05 mm a millisecond to the 1.3 that's possible without them.
+    _ = orrery.run(5)
+    for i, place in orrery.places() { expect squared_distance(before[i], place) < 1175 * 1175 }
+  }
+}
+
+test "a nudge that the bell interrupts is finished in the next term" {
+  var nudged = Orrery(Machine())
+  while nudged.race.ms_to_bell() > 100 { _ = nudged.run(50) }
+  var plain = copy nudged
+  nudged.nudge(:rime, :clockwise)
+  for degrees in [6.0, 12.0, 18.0, 24.0, 30.0, 30.0] {
+    _ = nudged.run(50)
+    _ = plain.run(50)
+    gain = nudged.race.machine.arm(:rime).degrees() - plain.race.machine.arm(:rime).degrees()
+    expect gain.is_near(degrees, 0.000001)
+  }
+}

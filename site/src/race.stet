@@ -1,7 +1,7 @@
 // One campaign after another. A race doesn't know who rules, so holding office can't affect it.
 import ./election { Poll }
 import ./goodwill { Gauges, Level, drops_per_point, exact_closeness, next_level }
-import ./machine { Machine, Setting, stays_on_course }
+import ./machine { Machine, Nudge, Setting, stays_on_course }
 import ./planets { Planet, planet_count }
 
 part race_lemmas
@@ -136,7 +136,8 @@ pub fn Race.after(self, ms: Int) -> Race {
 
 pub spec fn Race.differs_only_in_settings(self, from: Race) -> Bool {
   @gauges == from.gauges and @elapsed_ms == from.elapsed_ms and every i, arm in @machine.arms {
-    arm.travel == from.machine.arms[i].travel and arm.extent == from.machine.arms[i].extent
+    was = from.machine.arms[i]
+    arm.travel == was.travel and arm.owed == was.owed and arm.extent == was.extent
   }
 }
 
@@ -146,6 +147,20 @@ pub fn Race.adjust(edit self, planet: Planet, setting: Setting) {
   claim @gauges == old @gauges and @elapsed_ms == old @elapsed_ms
 
   @machine.adjust(planet, setting)
+}
+
+// One arm has been given this nudge, and nothing else has changed.
+pub spec fn Race.differs_only_by(self, from: Race, planet: Planet, nudge: Nudge) -> Bool {
+  @gauges == from.gauges and @elapsed_ms == from.elapsed_ms and every other: Planet {
+    was = from.machine.arm(other)
+    @machine.arm(other) == if other == planet { was.nudged(nudge) } else { was }
+  }
+}
+
+pub fn Race.nudge(edit self, planet: Planet, nudge: Nudge) {
+  claim @differs_only_by(old self, planet, nudge)
+
+  @machine.nudge(planet, nudge)
 }
 
 // What the gauges will read at the bell, if nobody touches the machine before then.

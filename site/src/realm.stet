@@ -3,7 +3,7 @@
 import ./chronicle { Chronicle }
 import ./election { Poll }
 import ./fixer { Search, Tweak, tells_all }
-import ./machine { Machine, Setting }
+import ./machine { Machine, Nudge, Setting }
 import ./orrery { Orrery }
 import ./planets { Planet }
 import ./race { has_one_outcome, term_ms }
@@ -67,6 +67,15 @@ pub fn Realm.adjust(edit self, planet: Planet, to: Setting) {
 
   if to == @orrery.race.machine.setting(planet) { return }
   @orrery.adjust(planet, to)
+  @forecast = @orrery.race.forecast()
+}
+
+pub fn Realm.nudge(edit self, planet: Planet, nudge: Nudge) {
+  claim @orrery.race.differs_only_by(old @orrery.race, planet, nudge)
+  claim every other: Planet { @orrery.place(other) == old @orrery.place(other) }
+  claim @orrery.ruler == old @orrery.ruler and identical(@chronicle, old @chronicle)
+
+  @orrery.nudge(planet, nudge)
   @forecast = @orrery.race.forecast()
 }
 

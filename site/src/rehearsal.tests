@@ -1,5 +1,5 @@
 import ./geometry { mm_between }
-import ./machine { Machine, Setting }
+import ./machine { Machine, Nudge, Setting }
 import ./realm { Realm }
 
 fn realm_at(ms: Int) -> Realm {
@@ -34,11 +34,13 @@ test "a rehearsal comes true from any moment, after any tinkering, at any frame 
   ms: u16,
   planet: Planet,
   setting: Setting,
+  nudges: List<(Planet, Nudge)>,
   frame: u8,
 ) {
   set_time_limit(2m)
   var realm = realm_at(ms)
   realm.adjust(planet, setting)
+  for (nudged, nudge) in nudges { realm.nudge(nudged, nudge) }
   check_comes_true(realm, Int(frame) + 7)
 }
 
