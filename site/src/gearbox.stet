@@ -5,7 +5,7 @@ import ./apparatus { Cog }
 import ./bodies { Badge }
 import ./chronicle { margin }
 import ./gearing { teeth_of }
-import ./machine { Gear, gears, longest_arm, notch_mm, shortest_arm }
+import ./machine { Gear, Nudge, gears, longest_arm, notch_mm, shortest_arm }
 import ./planets { Planet }
 import ./session
 
@@ -23,6 +23,7 @@ pub view Gearbox() {
     </tabs.Tabs>
     <tabs.Panel id="arms">
       <div class="controls" key={session.chosen} style.color={session.chosen.color}>
+        <Nudgers/>
         <GearTray/>
         <ArmSlider/>
         <Reverser/>
@@ -38,6 +39,18 @@ pub view Gearbox() {
       }
     </button>
   </section>
+}
+
+// These come first, so that a phone has room for them on one screen with the sheet and the forecast.
+view Nudgers() {
+  <div class="nudgers">
+    for nudge in Nudge.all {
+      <button on.click={session.nudge(nudge)}>
+        <Icon name={if nudge == :clockwise { icons.redo } else { icons.undo }}/>
+        "Nudge {nudge.name}"
+      </button>
+    }
+  </div>
 }
 
 view GearTray() {

@@ -1,10 +1,10 @@
 import widgets/shortcuts { Command }
-import ./machine { gears }
+import ./machine { Nudge, gears }
 import ./planets { Planet, planet_count }
 import ./prompter
 import ./session
 
-pub type Order = pause | hurry | rehearse | next_planet | next_gear | reverse_wheel | call_fixer
+pub type Order = pause | hurry | rehearse | next_planet | next_gear | reverse_wheel | nudge(Nudge) | call_fixer
 
 pub const commands: List<Command<Order>> = [
   Command { id: :pause, label: "Pause or run", keys: "p" },
@@ -13,6 +13,8 @@ pub const commands: List<Command<Order>> = [
   Command { id: :next_planet, label: "Next planet", keys: "n" },
   Command { id: :next_gear, label: "Next gear", keys: "g" },
   Command { id: :reverse_wheel, label: "Reverse the wheel", keys: "r" },
+  Command { id: :nudge(:counterclockwise), label: "Nudge counterclockwise", keys: "x" },
+  Command { id: :nudge(:clockwise), label: "Nudge clockwise", keys: "c" },
   Command { id: :call_fixer, label: "Call the fixer", keys: "f" },
 ]
 
@@ -30,6 +32,7 @@ pub fn press(event: KeyEvent) {
     :next_gear =>
       session.swap_gear(gears.first_where(gear => gear > session.setting.gear) else gears[0])
     :reverse_wheel => session.reverse_wheel()
+    :nudge(nudge) => session.nudge(nudge)
     :call_fixer => session.call_fixer()
   }
 }

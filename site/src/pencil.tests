@@ -1,15 +1,10 @@
-import test_tabs { BrowserTab, css, wait }
+import test_tabs { css, wait }
 import ./reading {
-  arrows, gap, hurry_to_bell, on_sheet, open_page, set_all_in_step, slide_to, transform_of,
+  arrows, gap, hurry_to_bell, in_pencil, on_sheet, open_page, places, set_all_in_step, slide_to,
+  transform_of,
 }
 
 with test_tabs
-
-fn in_pencil(planet: Str) -> Text { ".pencil[data-planet={planet}]" }
-
-fn places(tab: BrowserTab, drawn: Str) -> List<List<F64>> {
-  Planet.all.map(planet => transform_of(tab, "{drawn}[data-planet={planet.name}]"))
-}
 
 test "the real planets stay put, and later reach the places that were penciled" {
   tab = open_page()

@@ -20,6 +20,12 @@ pub fn transform_of(tab: BrowserTab, selector: Str) -> List<F64> {
 
 pub fn on_sheet(planet: Str) -> Text { ".candidate[data-planet={planet}]" }
 
+pub fn in_pencil(planet: Str) -> Text { ".pencil[data-planet={planet}]" }
+
+pub fn places(tab: BrowserTab, drawn: Str) -> List<List<F64>> {
+  Planet.all.map(planet => transform_of(tab, "{drawn}[data-planet={planet.name}]"))
+}
+
 pub fn gap(tab: BrowserTab, first: Str, second: Str) -> F64 {
   (a, b) = (transform_of(tab, first), transform_of(tab, second))
   (a[0] - b[0]).hypot(a[1] - b[1])

@@ -3,7 +3,7 @@ import widgets/toasts
 import ./fixer { Search }
 import ./geometry { to_mm }
 import ./grip { Grip }
-import ./machine { Gear, Length, Machine, Setting }
+import ./machine { Gear, Length, Machine, Nudge, Setting }
 import ./planets { Planet }
 import ./race { beat_ms }
 import ./realm { Realm }
@@ -145,6 +145,12 @@ fn set_length(planet: Planet, length: Length) {
 
 pub fn reverse_wheel() {
   @realm.adjust(@chosen, Setting { ..@setting, is_reversed: not @setting.is_reversed })
+}
+
+// The fixer is sent away here, since it wouldn't notice two nudges that cancel between its looks.
+pub fn nudge(nudge: Nudge) {
+  call_fixer.stop()
+  @realm.nudge(@chosen, nudge)
 }
 
 // A plan only suits the moment that it was made for. So the clock stops during the search, and the
