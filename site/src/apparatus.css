@@ -11,3 +11,6 @@
 .arm.chosen { stroke: currentColor; stroke-width: 2; }
 .destination { stroke-dasharray: 4 3; }
 .course { fill: none; stroke-width: 1.6; stroke-dasharray: 7 7; opacity: 0.7; }
+
+/* A swing often lies under its own pen's line, so it has to be much broader. */
+.swing { fill: none; stroke: currentColor; stroke-width: 18; opacity: 0.45; }

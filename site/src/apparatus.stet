@@ -1,8 +1,8 @@
 // The frame, the wheels and the arms, all drawn about the old axle.
-import ./drafting { ticks, turned_by }
+import ./drafting { polar, ticks, turned_by }
 import ./gearing
 import ./geometry { to_mm }
-import ./machine { longest_arm }
+import ./machine { longest_arm, to_degrees }
 import ./planets { Planet }
 import ./session
 
@@ -48,6 +48,8 @@ pub view Cog(teeth: Int) {
 view Arm(planet: Planet) {
   live arm = session.orrery.race.machine.arm(planet)
   live length = to_mm(@arm.extent)
+  live goal = F64(@arm.setting.length)
+  live swing = to_degrees(@arm.owed)
 
   <g
     class="arm"
@@ -60,9 +62,13 @@ view Arm(planet: Planet) {
     <rect x="-42" y="-4" width={42.0 + @length * 0.55} height="8"/>
     <rect x={@length * 0.55} y="-6.5" width="6" height="13"/>
     <circle cx="-46" r="7"/>
-    if @length != F64(@arm.setting.length) {
-      <path class="course" d="M{@length} 0 H{@arm.setting.length}"/>
-      <circle class="destination" cx={@arm.setting.length} r={planet.radius}/>
+    if @arm.owed != 0 {
+      sweep = if @arm.owed > 0 { 1 } else { 0 }
+      <path class="swing" d="M{@goal} 0 A{@goal} {@goal} 0 0 {sweep} {polar(@goal, @swing)}"/>
+    }
+    if @length != @goal or @arm.owed != 0 {
+      <path class="course" d="M{@length} 0 H{@goal}"/>
+      <circle class="destination" cx={@goal} r={planet.radius} transform={turned_by(@swing)}/>
     }
   </g>
 }

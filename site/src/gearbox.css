@@ -12,7 +12,7 @@
 #length { justify-content: end; min-width: 3.5rem; }
 
 .nudgers { display: flex; gap: 0.4rem; }
-.nudgers button { flex: auto; gap: 0.3rem; height: 2rem; min-height: 0; padding: 0 0.3rem; font-size: 0.78rem; touch-action: manipulation; }
+.nudgers button { flex: auto; gap: 0.3rem; height: 2rem; min-height: 0; padding: 0 0.3rem; font-size: 0.78rem; line-height: 1; white-space: normal; touch-action: manipulation; }
 
 .tray { display: grid; grid-template-columns: repeat(8, minmax(0, 1fr)); margin-top: 0.2rem; }
 .tray button { display: grid; grid-template-columns: 100%; gap: 0; height: auto; padding: 2px 1px; border-color: transparent; background: none; color: var(--faded); font: 0.72rem var(--font-lettering); }

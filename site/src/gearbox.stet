@@ -41,7 +41,8 @@ pub view Gearbox() {
   </section>
 }
 
-// These come first, so that a phone has room for them on one screen with the sheet and the forecast.
+// These come first, so that a phone has room for them on one screen with the sheet and the
+// forecast.
 view Nudgers() {
   <div class="nudgers">
     for nudge in Nudge.all {

@@ -13,8 +13,8 @@ pub const commands: List<Command<Order>> = [
   Command { id: :next_planet, label: "Next planet", keys: "n" },
   Command { id: :next_gear, label: "Next gear", keys: "g" },
   Command { id: :reverse_wheel, label: "Reverse the wheel", keys: "r" },
-  Command { id: :nudge(:counterclockwise), label: "Nudge counterclockwise", keys: "x" },
-  Command { id: :nudge(:clockwise), label: "Nudge clockwise", keys: "c" },
+  Command { id: :nudge(:counterclockwise), label: "Nudge 30° counterclockwise", keys: "x" },
+  Command { id: :nudge(:clockwise), label: "Nudge 30° clockwise", keys: "c" },
   Command { id: :call_fixer, label: "Call the fixer", keys: "f" },
 ]
 

@@ -152,6 +152,26 @@ test "a nudge leaves the slider and the real planets where they are" {
   expect board_in(tab, ".hustings") == board
 }
 
+test "while the clock is held, an outline shows where the planet is bound, and then it swings there" {
+  tab = open_page()
+  tab.click("Pause")
+  expect tab.count(css(".destination")) == 0 and bearing(tab, on_sheet("rime")) == "44.3"
+  for (keys, degrees, arc) in [("c", 30.0, "1 216.5 125.0"), ("x x x", 300.0, "0 125.0 -216.5")] {
+    for key in keys.words() { tab.press(key) }
+    expect transform_of(tab, ".arm[data-planet=rime] .destination") == [degrees]
+    expect (tab.attribute(css(".swing"), "d") else "").ends_with(arc)
+  }
+
+  // In each quarter of a second, its gear turns it 7.3° and a nudge 30°.
+  tab.click("Run")
+  for degrees in ["44.3", "7.0", "329.7", "322.4"] {
+    expect bearing(tab, on_sheet("rime")) == degrees
+    wait(250ms)
+  }
+
+  expect tab.count(css(".destination, .swing")) == 0
+}
+
 test "a nudge sends a busy fixer away without a word, even if it's taken straight back" {
   tab = open_page()
   wait(15.25s)
@@ -168,7 +188,7 @@ test "Rules lists both keys" {
   tab = open_page()
   tab.click("Rules")
   listed = tab.texts(css(".rules dt, .rules dd")).join(" ")
-  expect listed.contains("Nudge counterclockwise X Nudge clockwise C")
+  expect listed.contains("Nudge 30° counterclockwise X Nudge 30° clockwise C")
 }
 
 test "the sheet, the forecast's winner and both buttons share the first screen" {

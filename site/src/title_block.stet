@@ -47,9 +47,6 @@ view Rules(on.close) {
       <li>
         "The gauges are emptied, and the winner is pinned to the middle. That changes the point of view, and nothing else."
       </li>
-      <li>
-        "A nudge swings the chosen planet 30° round the axle, and leaves its gear, arm and wheel as set. Nudges add up, and Unrig doesn't take them back."
-      </li>
       <li>"Tampering with the machine is strictly encouraged."</li>
     </ol>
     <shortcuts.Sheet commands={keys.commands}/>
