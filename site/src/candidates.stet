@@ -6,7 +6,7 @@ import ./drafting { line_between, moved_to }
 import ./geometry { Point, half_width, mm_between }
 import ./goodwill { closeness }
 import ./grip { planet_at }
-import ./names { Leader, Name }
+import ./names { Leaders, Name }
 import ./planets { Planet }
 import ./session
 
@@ -19,10 +19,11 @@ const tube_width = 7.0
 const tube_height = 25.0
 
 pub view Candidates() {
+  <Leaders places={session.orrery.places()} tags={session.tags}/>
+
   // The gauges go underneath, so that they never hide a passing planet.
   for voter in Planet.all {
     <g data-tubes={voter.name} transform={moved_to(session.orrery.place(voter))}>
-      <Leader planet={voter} tags={session.tags}/>
       <Tubes voter={voter}/>
     </g>
   }

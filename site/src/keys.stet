@@ -4,7 +4,15 @@ import ./planets { Planet, planet_count }
 import ./prompter
 import ./session
 
-pub type Order = pause | hurry | rehearse | next_planet | next_gear | reverse_wheel | nudge(Nudge) | call_fixer
+pub type Order =
+  | pause
+  | hurry
+  | rehearse
+  | next_planet
+  | next_gear
+  | reverse_wheel
+  | nudge(Nudge)
+  | call_fixer
 
 pub const commands: List<Command<Order>> = [
   Command { id: :pause, label: "Pause or run", keys: "p" },

@@ -1,6 +1,6 @@
 text {
-  stroke: var(--paper);
-  stroke-width: 0.3em;
+  stroke: var(--deep);
+  stroke-width: 0.16em;
   stroke-linejoin: round;
   paint-order: stroke;
   font-family: var(--font-lettering);
@@ -11,4 +11,6 @@ text {
   text-transform: uppercase;
 }
 
-.leader { stroke-opacity: 0.8; vector-effect: non-scaling-stroke; }
+/* The dark edge cuts each pen's line that a leader crosses. */
+.leader { fill: var(--ink); stroke: var(--deep); stroke-width: 0.28em; stroke-linejoin: round; paint-order: stroke; }
+rect { rx: 0.2em; fill: var(--deep); stroke: var(--ink); stroke-width: calc(0.6px + 0.05em); }

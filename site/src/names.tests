@@ -1,5 +1,5 @@
 import test_tabs { BrowserTab, css, wait }
-import ./reading { on_sheet, open_page, slide_to, transform_of }
+import ./reading { number_in, on_sheet, open_page, slide_to, transform_of }
 
 with test_tabs
 
@@ -47,4 +47,49 @@ test "a press on the ruler's name, out beyond its crown, chooses the ruler" {
   tab.pointer_down()
   tab.pointer_up()
   expect name[0].hypot(name[1]) > 66.0 and tab.texts(css("[aria-selected=true]")) == ["Bombast"]
+}
+
+// `layer` selects the real machine or the sketch, and `drawn` its planets.
+fn check_leader(tab: BrowserTab, layer: Str, drawn: Str, planet: Planet) {
+  (leader, body) =
+    ("{layer} .leader[data-planet={planet.name}]", "{drawn}[data-planet={planet.name}]")
+  expect transform_of(tab, leader) == transform_of(tab, body)
+  path = (tab.attribute(css(leader), "d") else "").replace("M", "").replace("L", "")
+  numbers = path.words().list().filter_map(word => word.to_float())
+  corners = numbers.chunks(2).map(pair => Vector { x: pair[0], y: pair[1] })
+
+  // Its tip is on its own planet, and it broadens to five pixels, where a pen has about one.
+  expect corners[0].plus(corners[3]).times(0.5).length() <= planet.radius
+  (narrow, broad) = (corners[0].minus(corners[3]).length(), corners[1].minus(corners[2]).length())
+  sheet = tab.bounding_box(css(".drawing"))
+  expect broad * min(sheet.width, sheet.height) / 1090.0 >= 5.0 and broad > 2.5 * narrow
+
+  // Its other end is inside the frame, and so is the name.
+  frame = "{layer} [data-frame={planet.name}] rect"
+  corner = transform_of(tab, frame)
+  for end in corners[1..3] {
+    expect 0.0 < end.x - corner[0] < number_in(tab, frame, "width")
+    expect 0.0 < end.y - corner[1] < number_in(tab, frame, "height")
+  }
+
+  (outer, name) = (tab.bounding_box(css(frame)), tab.bounding_box(css("{body} text")))
+  expect outer.x <= name.x and name.x + name.width <= outer.x + outer.width
+  expect (name.y + name.height / 2.0).is_near(outer.y + outer.height / 2.0, 1.5)
+}
+
+test "each leader tapers from the frame round a name to that name's planet, at both sizes" {
+  set_time_limit(4m)
+  tab = open_page()
+  (width, height) = each((1440, 900), (390, 800))
+  tab.resize(width, height)
+  for time in [1.25s, 15s, 9s] {
+    wait(time)
+    for planet in Planet.all { check_leader(tab, ".real", ".candidate", planet) }
+  }
+
+  expect tab.is_visible(css(".real .leaders"))
+  tab.click("Rehearse")
+  wait(1s)
+  expect not tab.is_visible(css(".real .leaders")) and tab.is_visible(css(".sketch .leaders"))
+  for planet in Planet.all { check_leader(tab, ".sketch", ".pencil", planet) }
 }

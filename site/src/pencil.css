@@ -6,5 +6,6 @@
 .pencil :global(text) { font-style: italic; text-transform: none; }
 
 @media (prefers-reduced-motion: no-preference) {
-  .pencil :global(:is(text, .leader)) { transition: transform 0.15s, d 0.15s; }
+  .sketch :global(:is(text, .leaders rect)) { transition: transform 0.15s; }
+  .sketch :global(.leader) { transition: d 0.15s; }
 }

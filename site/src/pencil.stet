@@ -2,7 +2,7 @@
 import ./ballots { Ballots, points_along_arrows }
 import ./bodies { Body }
 import ./drafting { moved_to }
-import ./names { Leader, Name }
+import ./names { Leaders, Name }
 import ./planets { Planet }
 import ./rehearsal { Scene }
 import ./session
@@ -20,9 +20,9 @@ pub view Sketch(scene: Scene) {
 
   <g class="sketch">
     <Ballots poll={scene.poll} places={scene.places}/>
+    <Leaders places={scene.places} tags={@tags}/>
     for planet in Planet.all {
       <g class="pencil" data-planet={planet.name} transform={moved_to(scene.places[Int(planet)])}>
-        <Leader planet={planet} tags={@tags}/>
         <Body planet={planet}/>
         <Name planet={planet} tags={@tags}/>
       </g>

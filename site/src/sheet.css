@@ -5,7 +5,7 @@
 .rehearsing .real { opacity: 0.35; }
 
 /* Two sets of names would pile up. */
-.rehearsing :global(:is(.candidate text, [data-tubes])) { visibility: hidden; }
+.rehearsing .real :global(:is(.candidate text, .leaders, [data-tubes])) { visibility: hidden; }
 
 @keyframes drying {
   from { stroke-opacity: 0.85; }
