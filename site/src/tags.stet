@@ -102,18 +102,18 @@ pub fn Tags.settle(edit self, places: [Point], ruler: Planet?, arrows: [Vector] 
   // With a minute to get there, every berth is within reach.
   for _ in 0..rounds { @choose_berths(still, 60_000) }
   for edit tag in @tags { tag.offset = tag.berth.offset }
-  @nudge(still[0])
+  @push_apart(still[0])
 }
 
 // Catches up with an orrery that has just run for this long, and no further than the next beat.
 pub fn Tags.follow(edit self, orrery: Orrery, ms: Int) {
   for edit tag in @tags { tag.offset = tag.offset_in(ms) }
-  @nudge(Glimpse(orrery.places(), orrery.ruler))
+  @push_apart(Glimpse(orrery.places(), orrery.ruler))
   if orrery.race.elapsed_ms % rethink_ms == 0 { @choose_berths(look_ahead(orrery), beat_ms) }
 }
 
 // Even the best berth may be reached by a way that clips a corner, so a tag is pushed round that.
-fn Tags.nudge(edit self, now: Glimpse) {
+fn Tags.push_apart(edit self, now: Glimpse) {
   for _ in 0..rounds {
     for i, place in now.places {
       for j in 0..i {

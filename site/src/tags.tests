@@ -21,12 +21,17 @@ fn deepest_overlap(tags: Tags, orrery: Orrery) -> F64 {
 }
 
 // Watches 5,500 frames of 16 ms, which take in two bells. A shiver is a move of over 2 mm that's
-// reversed in the next frame, and again in the one after.
-fn survey(machine: Machine, font_size: F64) -> Survey {
+// reversed in the next frame, and again in the one after. Once in a hundred frames, the next planet
+// gets `presses` nudges.
+fn survey(machine: Machine, font_size: F64, presses: Int = 0) -> Survey {
   var orrery = Orrery(machine), tags = Tags(font_size, 39.0), found = Survey {}
   var last_steps = [Vector {}; 6], has_turned = [false; 6]
   tags.settle(orrery.places(), none)
-  for _ in 0..5500 {
+  for frame in 0..5500 {
+    if frame % 100 == 0 {
+      for _ in 0..presses { orrery.nudge(Planet.all[frame / 100 % 6], :clockwise) }
+    }
+
     before = copy tags
     first_ms = min(16, orrery.race.ms_to_beat())
     for ms in [first_ms, 16 - first_ms].filter(part => part > 0) {
@@ -64,6 +69,16 @@ test "small or large, the tags keep clear of each other and the crown, and don't
 
   // That's less than half the height of a tag, and one in a thousand of their moves.
   expect found.longest_step < 25.0 and found.shivers < 33
+}
+
+test "the tags keep clear while their planets are nudged, a little or a long way" {
+  set_time_limit(2m)
+  found = survey(Machine(), each(15.0, 34.0), presses: each(1, 6, 7, 11))
+  expect found.deepest_overlap == 0.0
+
+  // A step is measured from the planet, and a swing can carry that 8.4 mm away from a tag that's
+  // held up by another.
+  expect found.longest_step < 25.0 + 8.4 and found.shivers < 33
 }
 
 test "six planets in one spot have their tags spread out" {
