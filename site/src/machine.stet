@@ -123,6 +123,9 @@ pub fn Arm.after(self, ms: Int) -> Arm {
   claim result.setting == @setting
   claim (result.extent - @extent).abs() <= slide_hairs_per_ms * ms
 
+  // No nudge is lost on the way. Where the arm is bound moves on by just its gear's turn.
+  claim result.travel + result.owed == @travel + @owed + @setting.speed() * ms
+
   // A gear gives at most 12 turns in a cycle, and nudges add at most 30° in 250 ms.
   claim (result.travel + result.owed - @travel - @owed).abs() * cycle_ms <= 12 * ticks_per_turn * ms
   claim (result.owed - @owed).abs() * 360 * 250 <= 30 * ticks_per_turn * ms
@@ -144,6 +147,23 @@ pub fn Arm.nudged(self, nudge: Nudge) -> Arm {
   claim (result.owed - @owed - nudge.ticks()) % ticks_per_turn == 0
 
   Arm { ..self, owed: half_turn - (half_turn - @owed - nudge.ticks()).floor_mod(ticks_per_turn) }
+}
+
+// Whatever the arm was already owed, a second and a half is enough to put it just 30° further round
+// than it would otherwise have been, and a quarter of a second if it was owed nothing.
+pub proof fn a_nudge_arrives(arm: Arm, nudge: Nudge, plain: Arm, nudged: Arm, ms: Int) {
+  require ms >= if arm.owed == 0 { 250 } else { 1500 }
+  require plain.has_run(arm, ms) and nudged.has_run(arm.nudged(nudge), ms)
+  claim (nudged.travel - plain.travel - nudge.ticks()) % ticks_per_turn == 0
+  claim nudged.owed == 0 and nudged.extent == plain.extent and nudged.setting == plain.setting
+}
+
+// Opposite nudges at one moment leave no trace. With time between them, the arm is back on its old
+// course a second and a half after the last.
+pub proof fn opposite_nudges_cancel(arm: Arm, there: Nudge, back: Nudge, between: Int, ms: Int) {
+  require there != back and between >= 0 and ms >= 1500
+  claim arm.nudged(there).nudged(back) == arm
+  claim arm.nudged(there).after(between).nudged(back).after(ms).tip() == arm.tip_in(between + ms)
 }
 
 pub data Machine { arms: [Arm; planet_count] }
