@@ -32,3 +32,48 @@ The page was the built site in Chromium. The fixer and the names were also run i
 - **The rest.** An election in which nobody votes, three saved files, and 60 reigns in a row, with no slowing.
 
 I didn't listen to the bell, or try another browser or a screen reader.
+
+## 2027-01-08, a second review, at 7699817
+
+This one looked where the first didn't: zooming, other sizes of window, sound, and long sittings. It found three small bugs, all in the layout, and no wrong election, lost flower or panic. The code is unchanged, so the first review's bug and questions are still open.
+
+### Bug: on a phone, a second tap on Zoom in zooms back out
+
+- **Input.** At 390 x 800, tap the sheet's + button twice, without moving the finger.
+- **The right answer.** The sheet goes to 2 and then 4 times its size, as it does at 1440 x 900. A button that's pressed twice shouldn't undo its own work.
+- **What it did.** The first tap zooms to 2 times, moves + 72 pixels to the left, and puts Show all exactly where it was. So the second tap goes back to the whole sheet, and four taps give 2, 1, 2, 1. It's the same on a tablet at 768 x 1024.
+
+### Bug: in a window half as wide as a laptop's screen, the names can't be read
+
+- **Input.** Open the page at 683 x 650, which is about half of a 1366 x 768 screen.
+- **The right answer.** The names can be read without zooming, as they can on a phone with less room, where they're 12 pixels high. The ticket wants to be able to tell whose name is whose, though it names only two sizes.
+- **What it did.** The sheet is 283 pixels across, and the names are 3.9 pixels high, which is only a smudge. They're 5.1 pixels at 768 x 730, 5.5 at 800 x 600, and 7.3 at 768 x 1024.
+
+### Bug: on a tablet held sideways, there's a hole under the title
+
+- **Input.** Open the page at 1024 x 768, with no rehearsal.
+- **The right answer.** "Rig the race" comes straight after the title, as it does on a phone, and the line down their left side is unbroken.
+- **What it did.** There are 203 pixels of bare paper between them, with that line missing. The hole is 247 pixels at 960 x 900, and 77 at 844 x 390. At 683 x 650 it's 163, and pushes the forecast's winner to the bottom edge of the screen.
+
+### For the owner to decide
+
+I saw each of these, and none breaks a rule in README.md.
+
+1. **Should a pinch that starts on a planet rig the race?** On a fresh page at 390 x 800, paused, put one finger on Vesper and another on bare paper, and spread them by about 40 pixels each. The sheet doesn't zoom. Vesper's arm goes from 110 to 210 mm, and the forecast turns from Bombast to Vesper, with no undo but Unrig. The same pinch on bare paper zooms. Planets and names take about a fifth of the middle of that sheet.
+2. **Should the Nudge buttons be on a phone's first screen in a rehearsal?** That's where the ticket wants to nudge. At 390 x 800 the lanes push the buttons down to 886 pixels, so they take a scroll. The sheet and the forecast's winner are on the first screen, as it asks.
+3. **Is eight seconds enough for a long report from the fixer?** Against planets in a pack, one report had over 80 words, and there's no way to bring it back.
+4. **Should a phone held sideways show the whole of an enlarged flower?** At 844 x 390 it opens scrolled to its buttons, with over half of the flower out of view.
+
+### What I tried
+
+All of it was on the built site, in Chromium.
+
+- **Sizes.** About twenty windows, from 320 x 568 to 1440 x 900, over half of them in a rehearsal too, and the flower's and the count's dialogs at three of them. At 360, 375, 390 and 412 pixels wide, 72 nudges never moved the Nudge buttons.
+- **Input.** Pinches, swipes, a double click on a planet, and the zoom buttons by finger, mouse and key. Keys such as Ctrl+C and Command+F rightly did nothing to the machine.
+- **Sound.** By its measured signal, the bell rings once for each election and on being turned on, without clipping. It doesn't ring for a rehearsal, or while it's off.
+- **The fixer, earlier in a term.** 60 races with 14 to 40 s to go, against planets nudged into packs of two to six. Its planet was crowned every time, and the longest search took 2.5 s.
+- **Pencil names.** 1,368 rehearsed moments on the maker's machine and on ten rigs, at both sizes. None overlapped another, or ran off the sheet.
+- **A long sitting.** 720 reigns, which is eight hours. Every flower was kept, and the page's scripts held 41 MB. A frame took about half as long again as at the start, in a headless browser.
+- **Names for a screen reader.** Every control has one in Chromium's accessibility tree.
+
+I didn't try another browser, a real phone or a real screen reader.
