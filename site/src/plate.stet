@@ -4,6 +4,7 @@ import markup
 import ./chronicle { Reign }
 import ./drafting { rays, ticks }
 import ./planets { Planet }
+import ./wash
 
 pub fn download(reign: Reign) {
   Files.download(File([engraving(reign).text()], "election-for-the-sun-{reign.number + 1}.svg"))
@@ -11,11 +12,11 @@ pub fn download(reign: Reign) {
 
 fn engraving(reign: Reign) -> Html {
   scale = 450.0 / max(reign.flower.radius_mm, 100.0)
-  var lines = List<Html>()
+  var washes = List<Html>(), lines = List<Html>()
   for pen in Planet.all {
     trail = reign.flower.trail(pen)
-    wash = if trail.is_closed() { pen.color } else { "none" }
-    lines.push("<polyline fill='{wash}' stroke='{pen.color}' points='{trail.points}'/>")
+    washes.push("<polygon fill='{pen.color}' points='{wash.outline(trail)}'/>")
+    lines.push("<polyline stroke='{pen.color}' points='{trail.points}'/>")
   }
 
   """
@@ -25,7 +26,7 @@ fn engraving(reign: Reign) -> Html {
       <circle r="480" stroke="#5f87bd"/>
       <path d="{ticks(120, 472.0, 480.0)}" stroke="#5f87bd"/>
       <g transform="scale({scale})" stroke-width="{1.6 / scale}" stroke-linejoin="round"
-        fill-rule="evenodd" fill-opacity="0.1">{lines}</g>
+        fill-opacity="0.1">{washes}{lines}</g>
       <path d="{rays(12, 14.0, 34.0)}" stroke="#ffd36b"/>
       <circle r="10" fill="{reign.color()}"/>
       <g fill="#eaf3ff" text-anchor="middle" font-family="Palatino, Georgia, serif">

@@ -72,20 +72,24 @@ test "a ruler who wins again has a new promise, and a flower that's washed where
     "An ocean in every crater, a moon over every door.",
   ]
 
-  // Only the old Sun's reign was tinkered with.
-  unwashed = [1, 2, 3].map(row => tab.count(css(".gallery li:nth-child({row}) [fill=none]")))
-  expect unwashed == [0, 0, 6]
+  // Only the old Sun's reign was tinkered with, and a ruler draws no line.
+  washed = [1, 2, 3].map(row => tab.count(css(".gallery li:nth-child({row}) polygon[points*=',']")))
+  expect washed == [5, 5, 0]
 
   // Rime's arm is shortened once its pen is down, so its line alone can't close.
   wait(4s)
   tab.type("Arm", "240")
   hurry_to_bell(tab)
   tab.click("Enlarge Fig. 4 · Moss")
-  expect tab.attribute(css("dialog polyline[fill=none]"), "data-pen") == "rime"
+  bare =
+    Planet.all.filter(pen => tab.attribute(css("dialog [data-wash={pen.name}]"), "points") == "")
+  expect bare == [:moss, :rime]
   tab.click("Save as SVG")
   saved = tab.downloads()[0].text()
-  expect saved.contains("fill='none' stroke='{Planet.rime.color}'")
-  expect saved.contains("fill='{Planet.cinder.color}' stroke='{Planet.cinder.color}'")
+  for pen in Planet.all {
+    points = tab.attribute(css("dialog [data-wash={pen.name}]"), "points") else ""
+    expect saved.contains("fill='{pen.color}' points='{points}'")
+  }
 }
 
 test "the flower that's clicked is the one that's enlarged, and it fits its frame and its file" {
