@@ -96,3 +96,112 @@ test "a second finger undoes a drag and frees the clock, and the first then drag
   expect tab.texts(css(".verdict"))[0].starts_with("Bombast won")
   expect tab.texts(css(".count .sums td")).join(" ") == "107 155 181 140 76 33"
 }
+
+type Landing = planet | name | paper | margin
+
+// Each finger has its own planet, and its own side of the sheet.
+fn spot_for(tab: BrowserTab, landing: Landing, finger: Int) -> Vector {
+  (planet, side) = if finger == 1 { (on_sheet("vesper"), 1.0) } else { (on_sheet("rime"), -1.0) }
+  spot_at(tab, match landing {
+    :planet => place_of(tab, planet)
+    :name => place_of(tab, planet).plus(place_of(tab, "{planet} text"))
+    :paper => Vector { x: 300.0 * side, y: 300.0 * side }
+    :margin => Vector { y: 620.0 * side }
+  })
+}
+
+// This window has bare paper above and below the drawing too.
+test "two fingers pinch and rig nothing, wherever they land and whichever is left down" {
+  set_time_limit(4m)
+  tab = open_touch_screen(820, 700)
+  tab.click("Pause")
+  (first_on, stray) = (each(Landing.planet, :name, :paper, :margin), each(0.0, 30.0))
+  for i, second_on in Landing.all {
+    (start, second) = (spot_for(tab, first_on, 1), spot_for(tab, second_on, 2))
+    first = start.plus(Vector { x: stray })
+    land(tab, 1, start)
+    slide(tab, 1, first)
+    land(tab, 2, second)
+    spread(tab, first, second, 30.0)
+    expect zoom(tab).is_near(1.0 + 60.0 / first.minus(second).length(), 0.02)
+    (lifted, left) = if i % 2 == 0 { (1, 2) } else { (2, 1) }
+    tab.finger_up(finger: lifted)
+    slide(tab, left, Vector { x: 150.0, y: 400.0 })
+    tab.finger_up(finger: left)
+    tab.click("Show all")
+  }
+
+  expect arms(tab) == makers_arms
+  tab.click("Run")
+  wait(2.5s)
+  expect tab.texts(role(:timer)) == ["Bell in 13 s"]
+}
+
+test "however a pinch ends, one finger then drags a planet, and neither pans nor zooms" {
+  set_time_limit(2m)
+  tab = open_touch_screen()
+  tab.click("Pause")
+  (first, second) = (spot_for(tab, :planet, 1), spot_for(tab, :paper, 2))
+  land(tab, 1, first)
+
+  // The fixer ends the drag, but the finger is still on the sheet.
+  if each(false, true) { tab.press("f") }
+  wait(100ms)
+  land(tab, 2, second)
+  spread(tab, first, second, 20.0)
+  if each(false, true) {
+    tab.cancel_touch()
+  } else {
+    for finger in [2, 1] { tab.finger_up(finger: finger) }
+  }
+
+  (sheet, vesper) = (tab.bounding_box(css(".drawing")), place_of(tab, on_sheet("vesper")))
+  expect zoom(tab) > 1.1
+  for length in [110, 110, 200] {
+    land(tab, 1, spot_at(tab, vesper))
+    slide(tab, 1, spot_at(tab, vesper.times(F64(length) / 110.0)))
+    tab.finger_up()
+  }
+
+  expect tab.value("Arm") == "200" and tab.bounding_box(css(".drawing")) == sheet
+}
+
+type Look = zoom_key | pan_key | wheel | resize | pinch
+
+fn look(tab: BrowserTab, how: Look) {
+  match how {
+    :zoom_key => tab.press_in(role(:group, "The sheet"), "+")
+    :pan_key => tab.press_in(role(:group, "The sheet"), "right")
+    :wheel => tab.scroll_by(css(".stage"), 0.0, 80.0)
+    :resize => tab.resize(1100, 640)
+    :pinch => {
+      (first, second) = (Vector { x: 60.0, y: 500.0 }, Vector { x: 160.0, y: 600.0 })
+      land(tab, 1, first)
+      land(tab, 2, second)
+      spread(tab, first, second, 30.0)
+      for finger in [1, 2] { tab.finger_up(finger: finger) }
+    }
+  }
+}
+
+test "whatever moves the sheet under a hand that holds a planet leaves its arm as it was" {
+  set_time_limit(2m)
+  tab = open_touch_screen(1280, 800)
+  tab.click("Zoom in")
+  (how, length) = (Look.all[each(0..5)], each(110.0, 150.0))
+  vesper = place_of(tab, on_sheet("vesper"))
+  (start, end) = (spot_at(tab, vesper), spot_at(tab, vesper.times(length / 110.0)))
+  (sheet, stage) = (tab.bounding_box(css(".drawing")), tab.bounding_box(css(".stage")))
+  tab.point_at(css(".stage"), start.x, start.y)
+  tab.pointer_down()
+  tab.point_at(css(".stage"), end.x, end.y)
+  expect tab.value("Arm") == "{length}"
+  look(tab, how)
+  expect tab.bounding_box(css(".drawing")) != sheet
+
+  // No hand is quite still.
+  tab.point_at(css("html"), stage.x + end.x + 1.0, stage.y + end.y)
+  tab.pointer_up()
+  wait(2.5s)
+  expect tab.texts(css("[role=timer], #length")) == ["Bell in 13 s", "110 mm"]
+}
