@@ -22,6 +22,9 @@ header p { margin: 0; }
 .desk > :global(section) { display: grid; align-content: space-evenly; gap: 0.55rem; padding: 0.55rem 1rem; border-bottom: 1px solid var(--rule); }
 .desk > :global(section:last-of-type) { border-bottom: 0; }
 
+/* The paper beyond the drawing is pinched too, so the browser mustn't take a finger to scroll. */
+.stage :global(.zoomable-frame) { touch-action: none; }
+
 /* The fixer's report goes beside the desk, where it can't hide the votes. */
 @media (min-width: 1101px) {
   main :global(.toasts) { --toasts-inset: auto calc(var(--desk-width) + 1.4rem) 4rem auto; }

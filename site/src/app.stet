@@ -2,6 +2,7 @@ import extra/zoomable { Zoomable }
 import widgets/toasts
 import widgets/tooltips
 import ./clock { Clock }
+import ./fingers
 import ./gearbox { Gearbox }
 import ./hustings { Hustings }
 import ./keys
@@ -19,7 +20,17 @@ view Page() {
       </p>
     </header>
     <div class="stage">
-      <Clock/><Zoomable label="The sheet" most={4.0} fills={true}><Sheet/></Zoomable>
+      <Clock/>
+      <Zoomable
+        label="The sheet"
+        most={4.0}
+        fills={true}
+        on.pointerdown={fingers.land_to_look(event)}
+        on.pointerup={fingers.lift(event)}
+        on.pointercancel={fingers.lift(event)}
+      >
+        <Sheet/>
+      </Zoomable>
     </div>
     <Prompter/>
     <div class="desk"><Gearbox/><Hustings/><TitleBlock/></div>

@@ -3,6 +3,7 @@ import page
 import ./bodies { Body }
 import ./boxes { Vector }
 import ./drafting { line_between, moved_to }
+import ./fingers
 import ./geometry { Point, half_width, mm_between }
 import ./goodwill { closeness }
 import ./grip { planet_at }
@@ -49,19 +50,29 @@ view Handshake(first: Planet, second: Planet) {
 // it's for, and not which element it hits.
 view Planets() {
   var pointer = Point {}
+  var sheet_at_seizure: page.Rect? = none
   live aimed_at = planet_meant(@pointer)
 
   fn seize(event: PointerEvent) {
-    if event.button != 0 { return }
+    if event.button != 0 or fingers.makes_pinch(event) { return }
 
     // Otherwise the same drag would also pan the sheet.
     event.stop_propagation()
+    fingers.land_on_planet(event)
+    if session.in_hand is none { @sheet_at_seizure = sheet_box() }
     @pointer = place_on_sheet(event)
     radius_mm = mm_between(@pointer, session.orrery.axle())
     session.seize(@aimed_at, event.id, radius_mm, slack_pixels * mm_per_pixel(sheet_box()))
   }
 
+  // Otherwise a zoom, a pan or a resize would pull the arm, by moving the sheet under the hand.
+  fn cancel_if_sheet_moved() {
+    if @sheet_at_seizure != sheet_box() { session.cancel_pull() }
+  }
+
   fn follow(event: PointerEvent) {
+    cancel_if_sheet_moved()
+    fingers.follow(event)
     @pointer = place_on_sheet(event)
     session.pull(event.id, mm_between(@pointer, session.orrery.axle()))
   }
@@ -70,7 +81,10 @@ view Planets() {
     class="planets"
     on.pointerdown={seize(event)}
     on.pointermove={follow(event)}
-    on.pointerup={session.let_go(event.id)}
+    on.pointerup={
+      cancel_if_sheet_moved()
+      session.let_go(event.id)
+    }
     on.pointercancel={session.lose_pointer(event.id)}
     on.lostpointercapture={session.lose_pointer(event.id)}
   >

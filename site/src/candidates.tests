@@ -37,11 +37,12 @@ test "a touch that's interrupted puts the arm back and frees the clock" {
   tab.finger_down(css(".drawing"), from.0, from.1)
   tab.finger_move(css(".drawing"), to.0, to.1)
 
-  // A second finger, on Duchess, doesn't take over.
+  // The mouse, on Duchess, doesn't take over.
   duchess = transform_of(tab, on_sheet("duchess"))
-  tab.finger_down(css(".drawing"), duchess[0], duchess[1], finger: 2)
-  tab.finger_move(css(".drawing"), duchess[0] + 30.0, duchess[1], finger: 2)
-  tab.finger_up(finger: 2)
+  tab.point_at(css(".drawing"), duchess[0], duchess[1])
+  tab.pointer_down()
+  tab.point_at(css(".drawing"), duchess[0] + 30.0, duchess[1])
+  tab.pointer_up()
   expect tab.texts(css("#length")) == ["120 mm"]
   tab.cancel_touch()
   wait(2.5s)

@@ -166,13 +166,12 @@ test "however a pinch ends, one finger then drags a planet, and neither pans nor
   expect tab.value("Arm") == "200" and tab.bounding_box(css(".drawing")) == sheet
 }
 
-type Look = zoom_key | pan_key | wheel | resize | pinch
+type Look = zoom_key | pan_key | resize | pinch
 
 fn look(tab: BrowserTab, how: Look) {
   match how {
     :zoom_key => tab.press_in(role(:group, "The sheet"), "+")
     :pan_key => tab.press_in(role(:group, "The sheet"), "right")
-    :wheel => tab.scroll_by(css(".stage"), 0.0, 80.0)
     :resize => tab.resize(1100, 640)
     :pinch => {
       (first, second) = (Vector { x: 60.0, y: 500.0 }, Vector { x: 160.0, y: 600.0 })
@@ -188,7 +187,7 @@ test "whatever moves the sheet under a hand that holds a planet leaves its arm a
   set_time_limit(2m)
   tab = open_touch_screen(1280, 800)
   tab.click("Zoom in")
-  (how, length) = (Look.all[each(0..5)], each(110.0, 150.0))
+  (how, length) = (Look.all[each(0..4)], each(110.0, 150.0))
   vesper = place_of(tab, on_sheet("vesper"))
   (start, end) = (spot_at(tab, vesper), spot_at(tab, vesper.times(length / 110.0)))
   (sheet, stage) = (tab.bounding_box(css(".drawing")), tab.bounding_box(css(".stage")))

@@ -207,7 +207,7 @@ pub fn lose_pointer(pointer: Int) {
 }
 
 // A drag that's interrupted leaves the arm as it was.
-fn cancel_pull() {
+pub fn cancel_pull() {
   if @grip.take() is some(held) { set_length(held.planet, held.length) }
 }
 
