@@ -204,3 +204,24 @@ test "whatever moves the sheet under a hand that holds a planet leaves its arm a
   wait(2.5s)
   expect tab.texts(css("[role=timer], #length")) == ["Bell in 13 s", "110 mm"]
 }
+
+// Taps so many times where a button now stands, and gives the zoom after each.
+fn tap_in_place(tab: BrowserTab, button: Str, taps: Size, pause: Duration) -> List<F64> {
+  (box, stage) = (tab.bounding_box(button), tab.bounding_box(css(".stage")))
+  spot = Vector { x: box.x - stage.x + box.width / 2.0, y: box.y - stage.y + box.height / 2.0 }
+  List.filled_by(taps, _ => {
+    land(tab, 1, spot)
+    tab.finger_up()
+    wait(pause)
+    zoom(tab)
+  })
+}
+
+test "slow or quick taps on one spot go on zooming the same way" {
+  set_time_limit(2m)
+  (width, height) = each((390, 800), (768, 1024), (1440, 900))
+  tab = open_touch_screen(width, height)
+  pause = each(1s, 0s)
+  expect tap_in_place(tab, "Zoom in", 4, pause) == [2.0, 4.0, 4.0, 4.0]
+  expect tap_in_place(tab, "Zoom out", 3, pause) == [2.0, 1.0, 1.0]
+}
