@@ -17,13 +17,19 @@ main {
 header { grid-area: title; display: grid; gap: 0.6rem; padding: 1rem; border-right: 1px solid var(--rule); }
 h1 span { white-space: nowrap; }
 header p { margin: 0; }
-.stage { grid-area: stage; position: relative; min-height: 0; overflow: hidden; }
+.stage { grid-area: stage; position: relative; min-height: 0; overflow: hidden; container: stage / size; }
 .desk { grid-area: desk; display: grid; grid-template-columns: 100%; overflow-y: auto; border-left: 1px solid var(--rule); }
 .desk > :global(section) { display: grid; align-content: space-evenly; gap: 0.55rem; padding: 0.55rem 1rem; border-bottom: 1px solid var(--rule); }
 .desk > :global(section:last-of-type) { border-bottom: 0; }
 
 /* The paper beyond the drawing is pinched too, so the browser mustn't take a finger to scroll. */
 .stage :global(.zoomable-frame) { touch-action: none; }
+
+/* Here a row of zoom buttons could reach the promise, which leaves a seventh of the width each side. */
+@container stage (width < 500px) and (height >= 200px) {
+  .stage :global(.zoomable-buttons) { flex-direction: column; inset: auto 0.25rem 0.4rem auto; }
+  .stage :global(.zoomable-buttons button) { width: min(2rem, 14cqw - 0.25rem); min-width: 0; }
+}
 
 /* The fixer's report goes beside the desk, where it can't hide the votes. */
 @media (min-width: 1101px) {
@@ -69,7 +75,4 @@ header p { margin: 0; }
 
   /* The forecast comes before the gears, so that it's on the first screen. */
   .desk :global(.forecast) { order: -1; }
-
-  /* The zoom buttons that do nothing would cover the caption. */
-  .stage :global(button:is(:disabled, [aria-disabled=true]):not(.clock *)) { display: none; }
 }
