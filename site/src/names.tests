@@ -1,4 +1,4 @@
-import test_tabs { BrowserTab, css, wait }
+import test_tabs { BrowserTab, css, open_blank_tab, wait }
 import ./reading { number_in, on_sheet, open_page, slide_to, transform_of }
 
 with test_tabs
@@ -15,6 +15,10 @@ fn check_clear(tab: BrowserTab, selectors: [Text]) {
   }
 }
 
+fn names_and_gauges() -> List<Text> {
+  Planet.all.flat_map(planet => ["{on_sheet(planet.name)} text", "[data-tubes={planet.name}] > g"])
+}
+
 test "the names and gauges that are drawn keep clear of each other and of the crown" {
   set_time_limit(4m)
   tab = open_page()
@@ -24,10 +28,7 @@ test "the names and gauges that are drawn keep clear of each other and of the cr
   // Bombast and Duchess pass after 1.25 s, and Bombast is crowned after 15.
   for time in [0s, 1.25s, 5s, 9s, 1s, 6s] {
     wait(time)
-    check_clear(tab, Planet.all.flat_map(planet => [
-      "{on_sheet(planet.name)} text",
-      "[data-tubes={planet.name}] > g",
-    ]))
+    check_clear(tab, names_and_gauges())
   }
 
   tab.click("Rehearse")
@@ -92,4 +93,36 @@ test "each leader tapers from the frame round a name to that name's planet, at b
   wait(1s)
   expect not tab.is_visible(css(".real .leaders")) and tab.is_visible(css(".sketch .leaders"))
   for planet in Planet.all { check_leader(tab, ".sketch", ".pencil", planet) }
+}
+
+// The smallest font size of the six names, in pixels on the screen.
+fn lettering(tab: BrowserTab, drawn: Str) -> F64 {
+  sheet = tab.bounding_box(css(".drawing"))
+  sizes =
+    Planet.all.map(planet => number_in(tab, "{drawn}[data-planet={planet.name}] text", "font-size"))
+
+  (sizes.min() else panic("there are six")) * min(sheet.width, sheet.height) / 1090.0
+}
+
+test "a page that's opened in a middling window has names that can be read, in pencil too" {
+  set_time_limit(2m)
+  tab = open_blank_tab()
+  (width, height) =
+    each((683, 650), (360, 560), (601, 560), (768, 730), (800, 600), (768, 1024), (1120, 700))
+  tab.resize(width, height)
+  tab.set_frame_rate(4)
+  tab.visit("/")
+  expect lettering(tab, ".candidate") >= 9.0
+  tab.click("Rehearse")
+  expect lettering(tab, ".pencil") >= 9.0
+}
+
+test "names that are paused grow as the window shrinks, and keep clear" {
+  set_time_limit(2m)
+  tab = open_page()
+  tab.resize(1440, 900)
+  tab.click("Pause")
+  tab.resize(683, 650)
+  expect lettering(tab, ".candidate") >= 9.0
+  check_clear(tab, names_and_gauges())
 }
