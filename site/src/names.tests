@@ -126,3 +126,32 @@ test "names that are paused grow as the window shrinks, and keep clear" {
   expect lettering(tab, ".candidate") >= 9.0
   check_clear(tab, names_and_gauges())
 }
+
+// These take in both sides of each width at which the layout changes.
+test "in any window from 360 by 560, the names are 9 pixels or more, and clear of each other" {
+  set_time_limit(4m)
+  tab = open_page()
+  (key, drawn) = each(("", ".candidate"), ("p", ".candidate"), ("e", ".pencil"))
+  if key != "" { tab.press(key) }
+  for width in [360, 600, 601, 640, 700, 780, 900, 1100, 1101, 1280, 1700] {
+    for height in [560, 700, 950] {
+      tab.resize(width, height)
+      wait(250ms)
+      expect lettering(tab, drawn) >= 9.0
+      names = tab.bounding_boxes(css("{drawn} text"))
+      for i, name in names { expect not names[..i].any(other => name.overlaps(other)) }
+    }
+  }
+}
+
+test "the lettering suits a phone and a laptop, and doesn't change with the zoom" {
+  set_time_limit(2m)
+  tab = open_page()
+  for (width, height, size) in [(390, 800, 34.0), (1440, 900, 15.0), (844, 390, 34.0)] {
+    tab.resize(width, height)
+    for label in ["Zoom in", "Show all"] {
+      tab.click(label)
+      expect number_in(tab, "{on_sheet("moss")} text", "font-size") == size
+    }
+  }
+}
