@@ -22,7 +22,7 @@ fn names_and_gauges() -> List<Text> {
 test "the names and gauges that are drawn keep clear of each other and of the crown" {
   set_time_limit(4m)
   tab = open_page()
-  (width, height) = each((1440, 900), (390, 800))
+  (width, height) = each((1440, 900), (390, 800), (601, 560))
   tab.resize(width, height)
 
   // Bombast and Duchess pass after 1.25 s, and Bombast is crowned after 15.
@@ -51,7 +51,7 @@ test "a press on the ruler's name, out beyond its crown, chooses the ruler" {
 }
 
 // `layer` selects the real machine or the sketch, and `drawn` its planets.
-fn check_leader(tab: BrowserTab, layer: Str, drawn: Str, planet: Planet) {
+fn check_leader(tab: BrowserTab, layer: Str, drawn: Str, planet: Planet, pixels: F64) {
   (leader, body) =
     ("{layer} .leader[data-planet={planet.name}]", "{drawn}[data-planet={planet.name}]")
   expect transform_of(tab, leader) == transform_of(tab, body)
@@ -59,11 +59,11 @@ fn check_leader(tab: BrowserTab, layer: Str, drawn: Str, planet: Planet) {
   numbers = path.words().list().filter_map(word => word.to_float())
   corners = numbers.chunks(2).map(pair => Vector { x: pair[0], y: pair[1] })
 
-  // Its tip is on its own planet, and it broadens to five pixels, where a pen has about one.
+  // Its tip is on its own planet, and it broadens to so many pixels, where a pen has one at most.
   expect corners[0].plus(corners[3]).times(0.5).length() <= planet.radius
   (narrow, broad) = (corners[0].minus(corners[3]).length(), corners[1].minus(corners[2]).length())
   sheet = tab.bounding_box(css(".drawing"))
-  expect broad * min(sheet.width, sheet.height) / 1090.0 >= 5.0 and broad > 2.5 * narrow
+  expect broad * min(sheet.width, sheet.height) / 1090.0 >= pixels and broad > 2.5 * narrow
 
   // Its other end is inside the frame, and so is the name.
   frame = "{layer} [data-frame={planet.name}] rect"
@@ -78,21 +78,21 @@ fn check_leader(tab: BrowserTab, layer: Str, drawn: Str, planet: Planet) {
   expect (name.y + name.height / 2.0).is_near(outer.y + outer.height / 2.0, 1.5)
 }
 
-test "each leader tapers from the frame round a name to that name's planet, at both sizes" {
+test "each leader tapers from the frame round a name to that name's planet, small or large" {
   set_time_limit(4m)
   tab = open_page()
-  (width, height) = each((1440, 900), (390, 800))
+  (width, height, pixels) = each((1440, 900, 5.0), (390, 800, 5.0), (601, 560, 4.0))
   tab.resize(width, height)
   for time in [1.25s, 15s, 9s] {
     wait(time)
-    for planet in Planet.all { check_leader(tab, ".real", ".candidate", planet) }
+    for planet in Planet.all { check_leader(tab, ".real", ".candidate", planet, pixels) }
   }
 
   expect tab.is_visible(css(".real .leaders"))
   tab.click("Rehearse")
   wait(1s)
   expect not tab.is_visible(css(".real .leaders")) and tab.is_visible(css(".sketch .leaders"))
-  for planet in Planet.all { check_leader(tab, ".sketch", ".pencil", planet) }
+  for planet in Planet.all { check_leader(tab, ".sketch", ".pencil", planet, pixels) }
 }
 
 // The smallest font size of the six names, in pixels on the screen.

@@ -1,8 +1,10 @@
 // The page's state, and the clock that drives it.
+import page
 import widgets/toasts
 import ./fixer { Search }
 import ./geometry { to_mm }
 import ./grip { Grip }
+import ./lettering { font_size_for, font_sizes }
 import ./machine { Gear, Length, Machine, Nudge, Setting }
 import ./planets { Planet }
 import ./race { beat_ms }
@@ -18,9 +20,6 @@ const longest_frame_ms = 250
 
 const hurry_factor = 5
 
-// On a phone, the larger lettering comes to about 12 pixels.
-const name_mm = 15.0
-const large_name_mm = 34.0
 const gauges_mm = 39.0
 
 pub type Pace = paused | steady | hurried
@@ -33,7 +32,7 @@ pub var pace: Pace = if Window.matches_media("(prefers-reduced-motion: reduce)")
 
 var realm = Realm(Machine())
 
-pub var tags = Tags(name_mm, gauges_mm)
+pub var tags = Tags(F64(font_sizes[0]), gauges_mm)
 
 // The planet whose arm the controls work on.
 pub var chosen = Planet.rime
@@ -58,27 +57,22 @@ pub live scene = @cue.map(i => @scenes[i])
 
 task open_late {
   @realm.advance(opening_ms)
-  letter_afresh()
+  letter_afresh(@tags.font_size)
 }
 
-fn name_size() -> F64 {
-  if Window.matches_media("(max-width: 600px), (max-height: 500px)") {
-    large_name_mm
-  } else {
-    name_mm
-  }
-}
-
-fn letter_afresh() {
-  @tags = Tags(name_size(), gauges_mm)
+fn letter_afresh(font_size: F64) {
+  @tags = Tags(font_size, gauges_mm)
   @tags.settle(@orrery.places(), @orrery.ruler)
 }
 
+// The whole sheet just fits its frame, which keeps its size through a zoom.
 task letter_to_fit {
-  loop {
-    await Window.wait_for(["resize"])
-    if name_size() != @tags.font_size { letter_afresh() }
-  }
+  await page.watch_rect(".zoomable-frame", found => {
+    frame = found else return
+    is_phone = Window.matches_media("(max-width: 600px), (max-height: 500px)")
+    size = F64(font_size_for(min(frame.width, frame.height).floor().to_int_clamped(), is_phone))
+    if size != @tags.font_size { letter_afresh(size) }
+  })
 }
 
 task keep_time {

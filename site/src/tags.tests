@@ -1,4 +1,5 @@
 import ./ballots { points_along_arrows }
+import ./lettering { font_sizes }
 import ./machine { Arm, Machine, Setting }
 
 data Survey { deepest_overlap: F64 = 0.0, longest_step: F64 = 0.0, shivers: Int = 0 }
@@ -62,39 +63,57 @@ fn collision_course() -> Machine {
   machine
 }
 
+// This is less than half the height of a tag. Lettering over 34 mm is only for a sheet that's
+// smaller than a phone's, where a longer step looks no longer.
+fn longest_allowed(font_size: F64) -> F64 { 25.0 * max(font_size / 34.0, 1.0) }
+
 test "small or large, the tags keep clear of each other and the crown, and don't jump or shiver" {
   set_time_limit(2m)
-  found = survey(each(Machine(), collision_course()), each(15.0, 34.0))
+  size = F64(font_sizes[each(0..font_sizes.size)])
+  found = survey(each(Machine(), collision_course()), size)
   expect found.deepest_overlap == 0.0
 
-  // That's less than half the height of a tag, and one in a thousand of their moves.
-  expect found.longest_step < 25.0 and found.shivers < 33
+  // That's one in a thousand of their moves.
+  expect found.longest_step < longest_allowed(size) and found.shivers < 33
 }
 
 test "the tags keep clear while their planets are nudged, a little or a long way" {
   set_time_limit(2m)
-  found = survey(Machine(), each(15.0, 34.0), presses: each(1, 6, 7, 11))
+  size = F64(font_sizes[each(0..font_sizes.size)])
+  found = survey(Machine(), size, presses: each(1, 6, 7, 11))
   expect found.deepest_overlap == 0.0
 
   // A step is measured from the planet, and a swing can carry that 8.4 mm away from a tag that's
   // held up by another.
-  expect found.longest_step < 25.0 + 8.4 and found.shivers < 33
+  expect found.longest_step < longest_allowed(size) + 8.4 and found.shivers < 33
 }
 
 test "six planets in one spot have their tags spread out" {
   set_time_limit(2m)
   pack = Machine { arms: [Arm(Setting { gear: 2, length: each(60, 250) }); 6] }
-  found = survey(pack, each(15.0, 34.0))
+  found = survey(pack, F64(font_sizes[each(0..font_sizes.size)]))
   expect found.deepest_overlap == 0.0 and found.shivers < 33
 }
 
 test "names that are settled on a still picture are clear, wherever they were before" {
-  var orrery = Orrery(Machine()), tags = Tags(each(15.0, 34.0), 0.0)
+  var orrery = Orrery(Machine()), tags = Tags(F64(font_sizes[each(0..font_sizes.size)]), 0.0)
   beats = each(1, 37)
   for _ in 0..400 {
     for _ in 0..beats { _ = orrery.run(50) }
     arrows = points_along_arrows(orrery.race.gauges.poll(), orrery.places())
     tags.settle(orrery.places(), orrery.ruler, arrows: arrows)
+    expect deepest_overlap(tags, orrery) == 0.0
+  }
+}
+
+test "names and gauges that are lettered afresh are clear, at any moment" {
+  set_time_limit(2m)
+  var orrery = Orrery(each(Machine(), collision_course()))
+  size = F64(font_sizes[each(0..font_sizes.size)])
+  for _ in 0..1600 {
+    _ = orrery.run(50)
+    var tags = Tags(size, 39.0)
+    tags.settle(orrery.places(), orrery.ruler)
     expect deepest_overlap(tags, orrery) == 0.0
   }
 }
