@@ -1,6 +1,6 @@
-import test_tabs { BoundingBox, css, role, wait }
+import test_tabs { BoundingBox, BrowserTab, css, role, wait }
 import ./planets { Planet }
-import ./reading { gap, number_in, on_sheet, open_page, transform_of }
+import ./reading { gap, hurry_to_bell, number_in, on_sheet, open_page, transform_of }
 
 with test_tabs
 
@@ -177,4 +177,38 @@ test "the whole sheet stays put and in view while the slider or the gears are us
   }
 
   expect not tab.overflows_horizontally(css("html"))
+}
+
+// Nothing but an open rehearsal comes between the title and the desk, which have one left edge.
+fn check_no_hole(tab: BrowserTab) {
+  column = tab.bounding_boxes(css("main > :is(header, .prompter, .desk, .reigns)"))
+  for i in 1..column.size {
+    (above, below) = (column[i - 1], column[i])
+    expect below.y.is_near(above.y + above.height, 0.1) and below.x.is_near(above.x, 1.1)
+  }
+}
+
+test "there's no hole under the title, before or after a rehearsal or two bells" {
+  set_time_limit(4m)
+  tab = open_page()
+  (width, height) = each((1024, 768), (960, 900), (844, 390))
+  tab.resize(width, height)
+  check_no_hole(tab)
+  for _ in 0..2 {
+    tab.click("Rehearse")
+    check_no_hole(tab)
+  }
+
+  for _ in 0..2 { hurry_to_bell(tab) }
+  check_no_hole(tab)
+}
+
+test "in a middling window, the forecast's winner is on the first screen" {
+  set_time_limit(2m)
+  tab = open_page()
+  for (width, height) in [(683, 650), (1024, 768)] {
+    tab.resize(width, height)
+    winner = tab.bounding_box(css(".forecast b"))
+    expect winner.y >= 0.0 and winner.y + winner.height <= F64(height)
+  }
 }
