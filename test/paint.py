@@ -7,6 +7,7 @@ COLORS = {
     "cinder": "#ff9a7a", "vesper": "#f7e08a", "moss": "#8fe6a4",
     "bombast": "#ffa3d4", "duchess": "#c0b0ff", "rime": "#8fefff",
 }
+RULE = [0x5f, 0x87, 0xbd]
 
 # This runs before the page does. The page's clock only moves in `pass`, by 250 ms a frame.
 HELPERS = """
@@ -159,7 +160,20 @@ def check_flower(tab, site, steps, figure, bare, tip=None):
     saved.unlink()
 
 
+def check_title_line(tab, site, width, height):
+    """The line down the title's left side has to run to the bottom of the window."""
+    tab.visit(site, width, height)
+    for step in [0, "Rehearse", "Rehearse"]:
+        tab.play([step])
+        x, y = tab.run("{ const box = document.querySelector('header').getBoundingClientRect(); [box.x, box.y] }")
+        gaps = sum(pixel != RULE for pixel in tab.pixels(round(x), round(y), 1, height - round(y)))
+        if gaps: yield f"{width} x {height}: {gaps} pixels of the title's line are missing"
+
+
 def faults(tab, site):
+    for width, height in [(1024, 768), (960, 900), (844, 390), (683, 650)]:
+        yield from check_title_line(tab, site, width, height)
+
     yield from check_flower(tab, site, [56], "Fig. 2 · Bombast", {"bombast"}, tip="duchess")
     yield from check_flower(tab, site, [16], "Fig. 1 · The Old Sun", set())
     regeared = ["Moss", "32 teeth", "Rime", "16 teeth", 56]

@@ -212,3 +212,15 @@ test "in a middling window, the forecast's winner is on the first screen" {
     expect winner.y >= 0.0 and winner.y + winner.height <= F64(height)
   }
 }
+
+test "wherever the title and the desk share a column beside the sheet, it has no hole" {
+  set_time_limit(2m)
+  tab = open_page()
+  if each(false, true) { tab.press("e") }
+  for width in [601, 683, 801, 960, 1100] {
+    for height in [320, 560, width - 1] {
+      tab.resize(width, height)
+      check_no_hole(tab)
+    }
+  }
+}
