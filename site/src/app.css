@@ -25,7 +25,7 @@ header p { margin: 0; }
 /* The paper beyond the drawing is pinched too, so the browser mustn't take a finger to scroll. */
 .stage :global(.zoomable-frame) { touch-action: none; }
 
-/* Here a row of zoom buttons could reach the promise, which leaves a seventh of the width each side. */
+/* Here a row of zoom buttons could cover the promise, which leaves a seventh of the width free. */
 @container stage (width < 500px) and (height >= 200px) {
   .stage :global(.zoomable-buttons) { flex-direction: column; inset: auto 0.25rem 0.4rem auto; }
   .stage :global(.zoomable-buttons button) { width: min(2rem, 14cqw - 0.25rem); min-width: 0; }
@@ -39,12 +39,14 @@ header p { margin: 0; }
 /* With less room, everything else scrolls past the sheet, which stays in view. */
 @media (max-width: 1100px) {
   main {
-    grid-template: "stage title" "stage prompter" "stage desk" "stage reigns" / minmax(0, 1fr) var(--desk-width);
+    /* The last row is flexible, or the sheet's height would be shared out to an empty row. */
+    grid-template: "stage title" "stage prompter" "stage desk" "stage reigns" 1fr / minmax(0, 1fr) var(--desk-width);
     height: auto;
   }
 
   .stage { position: sticky; top: 10px; height: calc(100dvh - 22px); }
   header, main > :global(section.reigns) { border-right: 0; border-left: 1px solid var(--rule); }
+  main > :global(section.prompter) { margin-left: 1px; box-shadow: -1px 0 var(--rule); }
   .desk { border-top: 1px solid var(--rule); }
 }
 
