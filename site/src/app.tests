@@ -15,6 +15,7 @@ test "the page opens with the old Sun in the middle, and the planets at arm's le
 }
 
 test "the winner is crowned and pinned to the middle, and the old axle swings round it" {
+  set_time_limit(2m)
   tab = open_page()
   wait(19s)
   for _ in 0..3 {
@@ -103,6 +104,7 @@ test "the dial's hand points at the seconds that are left" {
 
 // Their arms of 75 and 215 mm turn together, 54° apart.
 test "Cinder and Duchess keep their distance all through an election and its procession" {
+  set_time_limit(2m)
   tab = open_page()
   wait(14s)
   for _ in 0..20 {

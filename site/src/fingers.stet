@@ -17,7 +17,9 @@ pub fn makes_pinch(event: PointerEvent) -> Bool {
 }
 
 pub fn land_on_planet(event: PointerEvent) {
-  if event.touch { @on_planet = Finger { id: event.id, x: event.client_x, y: event.client_y } }
+  if event.touch {
+    @on_planet = Finger { id: event.id, x: event.client_x, y: event.client_y }
+  }
 }
 
 pub fn follow(event: PointerEvent) {
@@ -43,13 +45,15 @@ action join_pinch(finger: Finger) {
   overlap if running
 
   sheet = document.query_selector(".drawing") else panic("the sheet is always on the page")
-  _ = await sheet.dispatch_event(browser.PointerEvent(
-    "pointerdown",
-    pointer_id: finger.id,
-    pointer_type: "touch",
-    client_x: finger.x,
-    client_y: finger.y,
-    buttons: 1,
-    bubbles: true,
-  ))
+  _ = await sheet.dispatch_event(
+    browser.PointerEvent(
+      "pointerdown",
+      pointer_id: finger.id,
+      pointer_type: "touch",
+      client_x: finger.x,
+      client_y: finger.y,
+      buttons: 1,
+      bubbles: true,
+    )
+  )
 }

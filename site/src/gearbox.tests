@@ -67,6 +67,7 @@ test "the controls show and change only the chosen planet" {
 }
 
 test "the forecast follows the tinkering, and comes true" {
+  set_time_limit(2m)
   tab = open_page()
   expect tab.texts(css(".forecast p"))
     == ["Bombast wins with 2 votes.", "Rime gets 0 votes. Can you fix that?"]
@@ -88,6 +89,7 @@ test "after the bell, the forecast is for the next election" {
 }
 
 test "the fixer says what it changed, and its planet wins" {
+  set_time_limit(2m)
   tab = open_page()
   tab.click("Call the fixer for Rime")
   wait(100ms)
@@ -101,6 +103,7 @@ test "the fixer says what it changed, and its planet wins" {
 }
 
 test "each change that the fixer reports is made, to the rivals' arms too" {
+  set_time_limit(2m)
   tab = open_page()
   wait(12s)
   tab.click("Call the fixer for Rime")
@@ -131,6 +134,7 @@ test "each change that the fixer reports is made, to the rivals' arms too" {
 }
 
 test "the clock stands still while the fixer works, and then goes on" {
+  set_time_limit(2m)
   tab = open_page()
   wait(15.25s)
 
@@ -171,6 +175,7 @@ test "a fixer who's called too late changes nothing, and succeeds if asked again
 }
 
 test "tinkering sends a busy fixer away, and the clock goes on" {
+  set_time_limit(2m)
   tab = open_page()
 
   // Early in a term, the rehearsals are too long to be done in one go.

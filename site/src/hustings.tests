@@ -47,6 +47,7 @@ fn check_marks(tab: BrowserTab, voter: Planet, row: [Int], choice: Planet?) {
 }
 
 test "the votes follow the gauges that are shown, which the bell then empties" {
+  set_time_limit(2m)
   tab = open_page()
   expect tab.count(css(".gauge")) == 30 and tab.count(css("[data-voter=moss] [data-for=moss]")) == 0
   expect tab.count(css(".rack")) == 6

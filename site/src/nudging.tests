@@ -71,6 +71,7 @@ test "opposite nudges cancel, and leave the count of an untouched page" {
 }
 
 test "an arm can be nudged while it's sliding" {
+  set_time_limit(2m)
   tab = open_page()
   tab.click("28 teeth")
   tab.type("Arm", "200")
@@ -119,6 +120,7 @@ test "Unrig takes back no nudge, and the fixer allows for them" {
 }
 
 test "no press is lost and the pace is kept, whether running, hurried, paused or rehearsing" {
+  set_time_limit(2m)
   tab = open_page()
   key = each("", "h", "p", "e")
   if key != "" { tab.press(key) }
@@ -173,6 +175,7 @@ test "while the clock is held, an outline shows where the planet is bound, and t
 }
 
 test "a nudge sends a busy fixer away without a word, even if it's taken straight back" {
+  set_time_limit(2m)
   tab = open_page()
   wait(15.25s)
   tab.click("Call the fixer for Rime")

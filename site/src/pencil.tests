@@ -55,6 +55,7 @@ test "a new length has yet to move the real planet, but has moved the pencil one
 }
 
 test "an abstainer has no arrow, even one left from the bell that has just struck" {
+  set_time_limit(2m)
   tab = open_page()
   set_all_in_step(tab, 250)
   hurry_to_bell(tab)

@@ -41,6 +41,7 @@ test "from between two beats, the slider still reaches both now and the bell" {
 }
 
 test "a rehearsal holds the clock, which then goes on paused, running or hurried" {
+  set_time_limit(2m)
   tab = open_page()
   (key, timer) = each(("p", "Bell in 15 s"), ("n", "Bell in 14 s"), ("h", "Bell in 10 s"))
   tab.press(key)

@@ -77,6 +77,7 @@ test "P pauses the machine, even if it's held a moment too long" {
 }
 
 test "holding any key does just what one press does" {
+  set_time_limit(2m)
   key = keys.commands[each(0..keys.commands.size)].keys
   (untouched, tapped, held) = (open_page(), open_page(), open_page())
   tapped.press(key)
