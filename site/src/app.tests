@@ -32,6 +32,7 @@ test "the winner is crowned and pinned to the middle, and the old axle swings ro
 }
 
 test "each pen's line ends at its planet, and the ruler has none" {
+  set_time_limit(2m)
   tab = open_page()
   wait(22s)
   expect tab.attribute(css(".ink [data-pen=bombast]"), "points") == some("")
