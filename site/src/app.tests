@@ -1,6 +1,6 @@
 import test_tabs { BoundingBox, BrowserTab, css, role, wait }
 import ./planets { Planet }
-import ./reading { gap, hurry_to_bell, number_in, on_sheet, open_page, transform_of }
+import ./helpers { gap, hurry_to_bell, number_in, on_sheet, open_page, transform_of }
 
 with test_tabs
 

@@ -1,5 +1,5 @@
 import test_tabs { css, wait }
-import ./reading { arrows, hurry_to_bell, open_page }
+import ./helpers { arrows, hurry_to_bell, open_page }
 
 test "each bell shows its own ballots for three seconds, between the moving planets"
     with test_tabs {

@@ -1,5 +1,5 @@
-import test_tabs { BrowserTab, css, open_blank_tab, role, wait }
-import ./reading { gap, on_sheet, open_page, transform_of }
+import test_tabs { BrowserTab, css, role, wait }
+import ./helpers { gap, on_sheet, open_page, pixels_per_mm, shown_setting, transform_of }
 
 with test_tabs
 
@@ -29,10 +29,7 @@ test "dragging a planet stops the clock and stretches its arm, at any zoom" {
 
 test "a touch that's interrupted puts the arm back and frees the clock" {
   set_time_limit(2m)
-  tab = open_blank_tab()
-  tab.add_touch_screen()
-  tab.set_frame_rate(4)
-  tab.visit("/")
+  tab = open_page(has_touch: true)
   (from, to) = (along_bombast(180.0), along_bombast(120.0))
   tab.finger_down(css(".drawing"), from.0, from.1)
   tab.finger_move(css(".drawing"), to.0, to.1)
@@ -176,11 +173,10 @@ test "whatever another control sets during a drag stays set, however the drag en
   point_along_bombast(tab, 180.0)
   tab.pointer_down()
   point_along_bombast(tab, 240.0)
-  shown = css(".tray [aria-pressed=true], #length, #direction")
-  before = tab.texts(shown)
+  before = shown_setting(tab)
   meddler = Meddler.all[each(0..5)]
   meddle(tab, meddler)
-  meddled = tab.texts(shown)
+  meddled = shown_setting(tab)
   expect meddled != before
   is_interrupted = each(false, true)
   if is_interrupted {
@@ -191,7 +187,7 @@ test "whatever another control sets during a drag stays set, however the drag en
     tab.pointer_up()
   }
 
-  for i, text in tab.texts(shown) { expect meddled[i] == before[i] or text == meddled[i] }
+  for i, text in shown_setting(tab) { expect meddled[i] == before[i] or text == meddled[i] }
   if meddler == :fixer { expect tab.texts(css(".forecast b")) == ["Bombast"] }
 }
 
@@ -213,11 +209,10 @@ test "at any size and zoom, a press becomes a drag after a few pixels, and can t
   tab.resize(width, height)
   for _ in 0..zooms { tab.click("Zoom in") }
   point_along_bombast(tab, 180.0)
-  box = tab.bounding_box(css(".drawing"))
-  mm_per_pixel = 1090.0 / min(box.width, box.height)
+  scale = pixels_per_mm(tab)
   tab.pointer_down()
   for pixels in [1.0, -2.0, 4.0, -4.0, 7.0] {
-    point_along_bombast(tab, 180.0 + pixels * mm_per_pixel)
+    point_along_bombast(tab, 180.0 + pixels / scale)
     expect (tab.value("Arm") == "180") == (pixels < 7.0)
   }
 
@@ -276,10 +271,7 @@ test "the clock goes on if the page is never told that the button was released" 
 // An event that's fired comes from the mouse.
 test "each way that a pointer can go ends its own drag, and not another's" {
   set_time_limit(2m)
-  tab = open_blank_tab()
-  tab.add_touch_screen()
-  tab.set_frame_rate(4)
-  tab.visit("/")
+  tab = open_page(has_touch: true)
   (ending, length) =
     each(("pointerup", "120 mm"), ("pointercancel", "180 mm"), ("lostpointercapture", "180 mm"))
   is_by_mouse = each(true, false)

@@ -1,4 +1,5 @@
 import ./machine { Arm, Machine, Setting }
+import ./svg_text { points_in }
 
 fn chronicle_after(seconds: Int, frame_ms: Int = 1000) -> Chronicle {
   var orrery = Orrery(Machine()), chronicle = Chronicle()
@@ -69,14 +70,13 @@ test "on any machine, each pen draws its planet's orbit as the ruler sees it" (
   ruler = reign.ruler else panic("only the first reign is the Sun's")
   expect reign.flower.trail(ruler).points == ""
   for pen in Planet.all.filter(planet => planet != ruler) {
-    points = reign.flower.trail(pen).points.words().list()
+    points = points_in(reign.flower.trail(pen).points)
     expect points.size == 741 and reign.flower.trail(pen).is_closed()
-    for beat, point in points {
+    for beat, drawn in points {
       place = plain_place(settings[Int(pen)], 43_000 + 50 * beat)
       throne = plain_place(settings[Int(ruler)], 43_000 + 50 * beat)
-      drawn = point.split(',').list().filter_map(number => number.to_float())
-      expect drawn[0].is_near(place.0 - throne.0, 0.061)
-        and drawn[1].is_near(place.1 - throne.1, 0.061)
+      expect drawn.x.is_near(place.0 - throne.0, 0.061)
+        and drawn.y.is_near(place.1 - throne.1, 0.061)
     }
   }
 }

@@ -1,5 +1,5 @@
 import test_tabs { css, open_blank_tab, role, wait }
-import ./reading { on_sheet, open_page, transform_of }
+import ./helpers { on_sheet, open_page, transform_of }
 
 with test_tabs
 

@@ -1,5 +1,5 @@
 import test_tabs { BrowserTab, css, wait }
-import ./reading { board_in, hurry_to_bell, open_page, set_all_in_step }
+import ./helpers { board_in, hurry_to_bell, open_page, set_all_in_step }
 
 with test_tabs
 

@@ -1,5 +1,5 @@
 import test_tabs { BrowserTab, css, role, wait }
-import ./reading { gap, number_in, on_sheet, open_page, transform_of }
+import ./helpers { gap, number_in, on_sheet, open_page, shown_setting, transform_of }
 
 with test_tabs
 
@@ -9,10 +9,6 @@ fn turn_in_a_second(tab: BrowserTab, planet: Str) -> F64 {
   before = transform_of(tab, arm)[0]
   wait(1s)
   (transform_of(tab, arm)[0] - before + 180.0).floor_mod(360.0) - 180.0
-}
-
-fn shown_setting(tab: BrowserTab) -> List<Text> {
-  tab.texts(css(".tray [aria-pressed=true], #length, #direction"))
 }
 
 test "a gear with twice the teeth turns the arm twice as fast" {

@@ -1,5 +1,5 @@
 import test_tabs { BrowserTab, css, wait }
-import ./reading { gap, number_in, on_sheet, open_page, transform_of }
+import ./helpers { gap, number_in, on_sheet, open_page, transform_of }
 
 with test_tabs
 

@@ -1,19 +1,10 @@
 // Pinching, zooming and resizing, none of which may rig the race.
-import test_tabs { BoundingBox, BrowserTab, css, open_blank_tab, role, wait }
+import test_tabs { BoundingBox, BrowserTab, css, role, wait }
 import ./boxes { Vector }
-import ./reading { on_sheet, transform_of }
+import ./helpers { on_sheet, open_page, pixels_per_mm, transform_of }
 import ./planets { Planet }
 
 with test_tabs
-
-fn open_touch_screen(width: Int = 390, height: Int = 800) -> BrowserTab {
-  tab = open_blank_tab()
-  tab.add_touch_screen()
-  tab.set_frame_rate(4)
-  tab.resize(width, height)
-  tab.visit("/")
-  tab
-}
 
 // How many times its size the sheet is.
 fn zoom(tab: BrowserTab) -> F64 {
@@ -27,7 +18,7 @@ fn spot_at(tab: BrowserTab, mm: Vector) -> Vector {
   Vector {
     x: sheet.x - stage.x + sheet.width / 2.0,
     y: sheet.y - stage.y + sheet.height / 2.0,
-  }.plus(mm.times(min(sheet.width, sheet.height) / 1090.0))
+  }.plus(mm.times(pixels_per_mm(tab)))
 }
 
 fn place_of(tab: BrowserTab, selector: Str) -> Vector {
@@ -62,7 +53,7 @@ const makers_arms = "75 110 145 180 215 250"
 
 test "a pinch that starts or ends on Vesper zooms the sheet, and rigs nothing" {
   set_time_limit(2m)
-  tab = open_touch_screen()
+  tab = open_page(390, 800, has_touch: true)
   tab.click("Pause")
   vesper = spot_at(tab, place_of(tab, on_sheet("vesper")))
   moss = spot_at(tab, place_of(tab, on_sheet("moss")))
@@ -79,7 +70,7 @@ test "a pinch that starts or ends on Vesper zooms the sheet, and rigs nothing" {
 
 test "a second finger undoes a drag and frees the clock, and the first then drags nothing" {
   set_time_limit(2m)
-  tab = open_touch_screen()
+  tab = open_page(390, 800, has_touch: true)
   vesper = place_of(tab, on_sheet("vesper"))
   land(tab, 1, spot_at(tab, vesper))
   slide(tab, 1, spot_at(tab, vesper.times(200.0 / 110.0)))
@@ -113,7 +104,7 @@ fn spot_for(tab: BrowserTab, landing: Landing, finger: Int) -> Vector {
 // This window has bare paper above and below the drawing too.
 test "two fingers pinch and rig nothing, wherever they land and whichever is left down" {
   set_time_limit(4m)
-  tab = open_touch_screen(820, 700)
+  tab = open_page(820, 700, has_touch: true)
   tab.click("Pause")
   (first_on, stray) = (each(Landing.planet, :name, :paper, :margin), each(0.0, 30.0))
   for i, second_on in Landing.all {
@@ -139,7 +130,7 @@ test "two fingers pinch and rig nothing, wherever they land and whichever is lef
 
 test "however a pinch ends, one finger then drags a planet, and neither pans nor zooms" {
   set_time_limit(2m)
-  tab = open_touch_screen()
+  tab = open_page(390, 800, has_touch: true)
   tab.click("Pause")
   (first, second) = (spot_for(tab, :planet, 1), spot_for(tab, :paper, 2))
   land(tab, 1, first)
@@ -185,7 +176,7 @@ fn look(tab: BrowserTab, how: Look) {
 
 test "whatever moves the sheet under a hand that holds a planet leaves its arm as it was" {
   set_time_limit(2m)
-  tab = open_touch_screen(1280, 800)
+  tab = open_page(1280, 800, has_touch: true)
   tab.click("Zoom in")
   (how, length) = (Look.all[each(0..4)], each(110.0, 150.0))
   vesper = place_of(tab, on_sheet("vesper"))
@@ -220,7 +211,7 @@ fn tap_in_place(tab: BrowserTab, button: Str, taps: Size, pause: Duration) -> Li
 test "slow or quick taps on one spot go on zooming the same way" {
   set_time_limit(2m)
   (width, height) = each((390, 800), (768, 1024), (1440, 900))
-  tab = open_touch_screen(width, height)
+  tab = open_page(width, height, has_touch: true)
   pause = each(1s, 0s)
   expect tap_in_place(tab, "Zoom in", 4, pause) == [2.0, 4.0, 4.0, 4.0]
   expect tap_in_place(tab, "Zoom out", 3, pause) == [2.0, 1.0, 1.0]
@@ -232,13 +223,13 @@ fn covers_promise(tab: BrowserTab, button: BoundingBox) -> Bool {
   if not button.overlaps(promise) { return false }
   (x, y) = (sheet.x + sheet.width / 2.0, sheet.y + sheet.height / 2.0)
   across = x.clamp(button.x, button.x + button.width) - x
-  across.hypot(max(button.y, promise.y) - y) < 534.0 * min(sheet.width, sheet.height) / 1090.0
+  across.hypot(max(button.y, promise.y) - y) < 534.0 * pixels_per_mm(tab)
 }
 
 // The old Sun's promise is the longest.
 test "in any window, the zoom buttons keep their places, clear of the promise and of each other" {
   set_time_limit(4m)
-  tab = open_touch_screen()
+  tab = open_page(390, 800, has_touch: true)
   tab.click("Pause")
   height = each(320, 360, 430, 560, 800, 1024)
   for width in [360, 390, 480, 568, 640, 683, 740, 844, 932, 1101, 1440] {

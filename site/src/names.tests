@@ -1,5 +1,6 @@
-import test_tabs { BrowserTab, css, open_blank_tab, wait }
-import ./reading { number_in, on_sheet, open_page, slide_to, transform_of }
+import test_tabs { BrowserTab, css, wait }
+import ./helpers { number_in, on_sheet, open_page, pixels_per_mm, slide_to, transform_of }
+import ./svg_text { points_in }
 
 with test_tabs
 
@@ -55,15 +56,12 @@ fn check_leader(tab: BrowserTab, layer: Str, drawn: Str, planet: Planet, pixels:
   (leader, body) =
     ("{layer} .leader[data-planet={planet.name}]", "{drawn}[data-planet={planet.name}]")
   expect transform_of(tab, leader) == transform_of(tab, body)
-  path = (tab.attribute(css(leader), "d") else "").replace("M", "").replace("L", "")
-  numbers = path.words().list().filter_map(word => word.to_float())
-  corners = numbers.chunks(2).map(pair => Vector { x: pair[0], y: pair[1] })
+  corners = points_in(tab.attribute(css(leader), "d") else "")
 
   // Its tip is on its own planet, and it broadens to so many pixels, where a pen has one at most.
   expect corners[0].plus(corners[3]).times(0.5).length() <= planet.radius
   (narrow, broad) = (corners[0].minus(corners[3]).length(), corners[1].minus(corners[2]).length())
-  sheet = tab.bounding_box(css(".drawing"))
-  expect broad * min(sheet.width, sheet.height) / 1090.0 >= pixels and broad > 2.5 * narrow
+  expect broad * pixels_per_mm(tab) >= pixels and broad > 2.5 * narrow
 
   // Its other end is inside the frame, and so is the name.
   frame = "{layer} [data-frame={planet.name}] rect"
@@ -97,21 +95,17 @@ test "each leader tapers from the frame round a name to that name's planet, smal
 
 // The smallest font size of the six names, in pixels on the screen.
 fn lettering(tab: BrowserTab, drawn: Str) -> F64 {
-  sheet = tab.bounding_box(css(".drawing"))
   sizes =
     Planet.all.map(planet => number_in(tab, "{drawn}[data-planet={planet.name}] text", "font-size"))
 
-  (sizes.min() else panic("there are six")) * min(sheet.width, sheet.height) / 1090.0
+  (sizes.min() else panic("there are six")) * pixels_per_mm(tab)
 }
 
 test "a page that's opened in a middling window has names that can be read, in pencil too" {
   set_time_limit(2m)
-  tab = open_blank_tab()
   (width, height) =
     each((683, 650), (360, 560), (601, 560), (768, 730), (800, 600), (768, 1024), (1120, 700))
-  tab.resize(width, height)
-  tab.set_frame_rate(4)
-  tab.visit("/")
+  tab = open_page(width, height)
   expect lettering(tab, ".candidate") >= 9.0
   tab.click("Rehearse")
   expect lettering(tab, ".pencil") >= 9.0

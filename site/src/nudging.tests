@@ -1,7 +1,8 @@
 // Nudging, from the page. The first six tests are the cases that the owner gave.
 import test_tabs { BrowserTab, css, role, wait }
-import ./reading {
-  board_in, gap, hurry_to_bell, in_pencil, on_sheet, open_page, places, slide_to, transform_of,
+import ./helpers {
+  board_in, gap, hurry_to_bell, in_pencil, on_sheet, open_page, places, shown_setting, slide_to,
+  transform_of,
 }
 
 with test_tabs
@@ -14,10 +15,6 @@ fn bearing(tab: BrowserTab, selector: Str) -> Text {
 }
 
 fn forecast(tab: BrowserTab) -> Text { tab.texts(css(".forecast p"))[0] }
-
-fn shown_setting(tab: BrowserTab) -> List<Text> {
-  tab.texts(css(".tray [aria-pressed=true], #length, #direction"))
-}
 
 fn verdict(tab: BrowserTab) -> Text {
   tab.click("See the count")

@@ -1,5 +1,5 @@
 import test_tabs { css, wait }
-import ./reading {
+import ./helpers {
   arrows, gap, hurry_to_bell, in_pencil, on_sheet, open_page, places, set_all_in_step, slide_to,
   transform_of,
 }

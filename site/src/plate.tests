@@ -5,11 +5,7 @@ import ./chronicle { Chronicle }
 import ./geometry { Point }
 import ./machine { Arm, Machine, Setting }
 import ./orrery { Orrery }
-
-fn corners_in(points: Str) -> List<Vector> {
-  numbers = points.replace(",", " ").words().list().filter_map(word => word.to_float())
-  numbers.chunks(2).map(pair => Vector { x: pair[0], y: pair[1] })
-}
+import ./svg_text { points_in }
 
 // This is positive on one side of the line from a to b, and negative on the other.
 fn side(a: Vector, b: Vector, spot: Vector) -> F64 {
@@ -33,7 +29,7 @@ fn painted(reign: Reign, pen: Planet, spots: [Vector]) -> List<Bool> {
   shapes = file.split('<')
     .list()
     .filter(tag => tag.contains("fill='{pen.color}'"))
-    .filter_map(tag => corners_in((try tag.cut_text("points='").1).cut('\'').0))
+    .filter_map(tag => points_in((try tag.cut_text("points='").1).cut('\'').0))
   is_even_odd = file.contains("evenodd")
   spots.map(spot => shapes.any(shape => {
     turns = turns_round(spot, shape)
@@ -102,7 +98,7 @@ test "a closed line's wash is just what it encloses, however often and whichever
 ) {
   lap = stops.map(stop => (Int(stop.0), Int(stop.1))) + [(0, 0)]
   var reign = reign_touring(List.filled(laps, lap).flat_map(again => again))
-  line = corners_in(reign.flower.trail(:moss).points)
+  line = points_in(reign.flower.trail(:moss).points)
   if is_retraced {
     for corner in line.reversed() {
       reign.flower.draw_to(:moss, Point.from_mm(corner.x, corner.y))
@@ -136,7 +132,7 @@ test "on any machine, a wash covers all that its line goes round, and nothing ou
   var orrery = Orrery(machine), chronicle = Chronicle()
   chronicle.follow(edit orrery, 80_000)
   reign = chronicle.past[1]
-  (line, spots) = (corners_in(reign.flower.trail(pen).points), grid(47.1))
+  (line, spots) = (points_in(reign.flower.trail(pen).points), grid(47.1))
   is_outside = flood(line, spots)
   for i, is_painted in painted(reign, pen, spots) {
     if is_under_ink(spots[i], line) { continue }

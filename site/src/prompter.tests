@@ -1,5 +1,5 @@
 import test_tabs { BrowserTab, css, role, wait }
-import ./reading {
+import ./helpers {
   board_in, hurry_to_bell, number_in, on_sheet, open_page, set_all_in_step, slide_to, transform_of,
 }
 

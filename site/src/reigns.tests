@@ -1,5 +1,6 @@
 import test_tabs { BrowserTab, css, role, wait }
-import ./reading { hurry_to_bell, on_sheet, open_page, transform_of }
+import ./helpers { hurry_to_bell, on_sheet, open_page, transform_of }
+import ./svg_text { numbers_in, points_in }
 
 with test_tabs
 
@@ -8,10 +9,7 @@ fn reach_of_enlargement(tab: BrowserTab) -> F64 {
   var reach = 0.0
   for pen in Planet.all {
     points = tab.attribute(css("dialog [data-pen={pen.name}]"), "points") else ""
-    for point in points.words() {
-      numbers = point.split(',').list().filter_map(number => number.to_float())
-      reach = max(reach, numbers[0].hypot(numbers[1]))
-    }
+    for point in points_in(points) { reach = max(reach, point.length()) }
   }
 
   reach
@@ -100,7 +98,7 @@ test "the flower that's clicked is the one that's enlarged, and it fits its fram
     tab.click("Enlarge {figure}")
     expect tab.texts(css("dialog h3")) == [figure] and reach_of_enlargement(tab).is_near(reach, 0.2)
     frame = tab.attribute(css("dialog .pressing"), "viewBox") else ""
-    edges = frame.words().list().filter_map(word => word.to_float()?.round())
+    edges = numbers_in(frame).map(edge => edge.round())
     half = reach + 8.0
     expect edges == [-half, -half, 2.0 * half, 2.0 * half]
 

@@ -1,5 +1,5 @@
 import test_tabs { css, role, wait }
-import ./reading { on_sheet, open_page, transform_of }
+import ./helpers { on_sheet, open_page, shown_setting, transform_of }
 
 with test_tabs
 
@@ -18,17 +18,16 @@ test "unrigging restores every arm's setting, and moves no planet" {
 
 test "unrigging leaves out no planet" {
   tab = open_page()
-  settings = css(".tray [aria-pressed=true], #length, #direction")
   var makers = List<List<Text>>()
   for _ in 0..6 {
-    makers.push(tab.texts(settings))
+    makers.push(shown_setting(tab))
     for key in ["g", "r", "n"] { tab.press(key) }
   }
 
-  expect tab.texts(settings) != makers[0]
+  expect shown_setting(tab) != makers[0]
   tab.click("Unrig")
   for setting in makers {
-    expect tab.texts(settings) == setting
+    expect shown_setting(tab) == setting
     tab.press("n")
   }
 }

@@ -1,11 +1,14 @@
 // Helpers with which the page tests open the page, work it and read its drawing.
 import test_tabs { BrowserTab, becomes_true, css, open_blank_tab, role }
 import ./planets { Planet }
+import ./svg_text { numbers_in }
 
 // Four frames a second are enough to keep the machine in step with the clock. Each bell takes
 // one frame more, which shows the final readings.
-pub fn open_page() -> BrowserTab {
+pub fn open_page(width: Int = 1280, height: Int = 800, has_touch: Bool = false) -> BrowserTab {
   tab = open_blank_tab()
+  if has_touch { tab.add_touch_screen() }
+  tab.resize(width, height)
   tab.set_frame_rate(4)
   tab.visit("/")
   tab
@@ -13,9 +16,13 @@ pub fn open_page() -> BrowserTab {
 
 // The numbers in an element's transform, such as "translate(3 4)" or "rotate(90)".
 pub fn transform_of(tab: BrowserTab, selector: Str) -> List<F64> {
-  transform = tab.attribute(css(selector), "transform") else panic("{selector} has no transform")
-  (_, some(rest)) = transform.cut('(') else panic("the transform has another form")
-  rest.replace(")", "").replace("(", " ").words().list().filter_map(word => word.to_float())
+  numbers_in(tab.attribute(css(selector), "transform") else panic("{selector} has no transform"))
+}
+
+// The drawing is a square of 1,090 mm, which just fits in its box.
+pub fn pixels_per_mm(tab: BrowserTab) -> F64 {
+  sheet = tab.bounding_box(css(".drawing"))
+  min(sheet.width, sheet.height) / 1090.0
 }
 
 pub fn on_sheet(planet: Str) -> Text { ".candidate[data-planet={planet}]" }
@@ -50,6 +57,11 @@ pub fn set_all_in_step(tab: BrowserTab, length: Int) {
   }
 }
 
+// The chosen planet's teeth, length and direction.
+pub fn shown_setting(tab: BrowserTab) -> List<Text> {
+  tab.texts(css(".tray [aria-pressed=true], #length, #direction"))
+}
+
 // Every reading, count of votes and sum on the board that's inside an element.
 pub fn board_in(tab: BrowserTab, selector: Str) -> List<Text> {
   figures = tab.texts(css("{selector} .gauge, {selector} .votes td, {selector} .sums td"))
@@ -66,7 +78,7 @@ pub fn arrows(tab: BrowserTab, drawn: Str) -> Text {
     name = tab.attribute(css(ballot), "data-to") else ""
     choice = Planet.from_name(name) else panic("the arrow is to nobody")
     path = tab.attribute(css(ballot), "d") else ""
-    numbers = path[1..].replace("C", "").words().list()[..8].filter_map(word => word.to_float())
+    numbers = numbers_in(path)
     for (planet, at) in [(voter, 0), (choice, 6)] {
       place = transform_of(tab, "{drawn}[data-planet={planet.name}]")
       expect (place[0] - numbers[at]).hypot(place[1] - numbers[at + 1]) < planet.radius + 6.0
