@@ -1,16 +1,17 @@
 import test_tabs { BoundingBox, BrowserTab, css, role, wait }
+import ./boxes { Vector }
 import ./planets { Planet }
-import ./helpers { gap, hurry_to_bell, number_in, on_sheet, open_page, transform_of }
+import ./helpers { angle_of, gap, hurry_to_bell, number_in, on_sheet, open_page, place_of }
 
 with test_tabs
 
 test "the page opens with the old Sun in the middle, and the planets at arm's length" {
   tab = open_page()
-  expect transform_of(tab, "#axle") == [0.0, 0.0] and tab.count(css("#axle .crown")) == 1
+  expect place_of(tab, "#axle") == Vector {} and tab.count(css("#axle .crown")) == 1
   expect tab.texts(role(:timer)) == ["Bell in 15 s"]
 
   // Bombast began 108° round, and 25 s at two turns in 37 s add 486.49°.
-  expect transform_of(tab, on_sheet("bombast")) == [-104.56, -146.52]
+  expect place_of(tab, on_sheet("bombast")) == Vector { x: -104.56, y: -146.52 }
   expect gap(tab, "#axle", on_sheet("rime")).is_near(250.0, 0.02)
 }
 
@@ -19,15 +20,15 @@ test "the winner is crowned and pinned to the middle, and the old axle swings ro
   tab = open_page()
   wait(19s)
   for _ in 0..3 {
-    axle = transform_of(tab, "#axle")
+    axle = place_of(tab, "#axle")
     wait(1s)
-    expect transform_of(tab, "#axle") != axle
-    expect transform_of(tab, on_sheet("bombast")) == [0.0, 0.0]
+    expect place_of(tab, "#axle") != axle
+    expect place_of(tab, on_sheet("bombast")) == Vector {}
     expect gap(tab, "#axle", on_sheet("bombast")).is_near(180.0, 0.02)
     expect gap(tab, "#axle", on_sheet("rime")).is_near(250.0, 0.02)
   }
 
-  expect tab.count(css(".crown")) == 1 and transform_of(tab, "#throne") == [0.0, 0.0]
+  expect tab.count(css(".crown")) == 1 and place_of(tab, "#throne") == Vector {}
   expect tab.texts(css(".caption")) == ["“I shall double the size of infinity.”"]
 }
 
@@ -37,9 +38,9 @@ test "each pen's line ends at its planet, and the ruler has none" {
   wait(22s)
   expect tab.attribute(css(".ink [data-pen=bombast]"), "points") == some("")
   for pen in ["cinder", "rime"] {
-    place = transform_of(tab, on_sheet(pen))
+    place = place_of(tab, on_sheet(pen))
     points = tab.attribute(css(".ink [data-pen={pen}]"), "points") else ""
-    expect points.ends_with(" {place[0].to_fixed(1)},{place[1].to_fixed(1)} ")
+    expect points.ends_with(" {place.x.to_fixed(1)},{place.y.to_fixed(1)} ")
   }
 }
 
@@ -48,10 +49,9 @@ test "between beats, a line in each pen's own color still reaches its planet" {
   tab.set_frame_rate(50)
   wait(290ms)
   for pen in Planet.all {
-    place = transform_of(tab, on_sheet(pen.name))
+    place = place_of(tab, on_sheet(pen.name))
     join = tab.attribute(css("path.ink[stroke='{pen.color}']"), "d") else ""
-    expect join.ends_with("L{place[0]} {place[1]}")
-      and not join.starts_with("M{place[0]} {place[1]}")
+    expect join.ends_with("L{place.x} {place.y}") and not join.starts_with("M{place.x} {place.y}")
     expect tab.attribute(css(".ink [data-pen={pen.name}]"), "stroke") == "{pen.color}"
   }
 }
@@ -60,8 +60,8 @@ test "the crown travels with the winner on its way to the middle" {
   tab = open_page()
   wait(15.25s)
   for _ in 0..3 {
-    place = transform_of(tab, on_sheet("bombast"))
-    expect place != [0.0, 0.0] and transform_of(tab, "#throne") == place
+    place = place_of(tab, on_sheet("bombast"))
+    expect place != Vector {} and place_of(tab, "#throne") == place
     wait(1s)
   }
 }
@@ -69,14 +69,14 @@ test "the crown travels with the winner on its way to the middle" {
 test "each arm reaches from the old axle to its planet" {
   tab = open_page()
   wait(17s)
-  axle = transform_of(tab, "#apparatus")
-  expect axle == transform_of(tab, "#axle")
+  axle = place_of(tab, "#apparatus")
+  expect axle == place_of(tab, "#axle")
   for planet in ["cinder", "bombast", "rime"] {
-    angle = transform_of(tab, ".arm[data-planet={planet}]")[0].to_radians()
+    angle = angle_of(tab, ".arm[data-planet={planet}]").to_radians()
     length = number_in(tab, ".arm[data-planet={planet}] .rod", "width")
-    place = transform_of(tab, on_sheet(planet))
-    expect place[0].is_near(axle[0] + length * angle.cos(), 0.1)
-    expect place[1].is_near(axle[1] + length * angle.sin(), 0.1)
+    place = place_of(tab, on_sheet(planet))
+    expect place.x.is_near(axle.x + length * angle.cos(), 0.1)
+    expect place.y.is_near(axle.y + length * angle.sin(), 0.1)
   }
 }
 
@@ -100,7 +100,7 @@ test "nothing that's pressed in any order breaks the page" {
 test "the dial's hand points at the seconds that are left" {
   tab = open_page()
   expect tab.attribute(css(".numeral", text: "15"), "transform") == "rotate(225.00)"
-  expect transform_of(tab, ".hand") == [225.0]
+  expect angle_of(tab, ".hand") == 225.0
 }
 
 // Their arms of 75 and 215 mm turn together, 54° apart.

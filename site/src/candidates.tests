@@ -1,15 +1,14 @@
 import test_tabs { BrowserTab, css, role, wait }
-import ./helpers { gap, on_sheet, open_page, pixels_per_mm, shown_setting, transform_of }
+import ./helpers {
+  gap, on_sheet, open_page, pixels_per_mm, place_of, point_at_place, shown_setting,
+}
 
 with test_tabs
 
 // The point along Bombast's arm, as the page opens, that's so far from the axle.
-fn along_bombast(mm: F64) -> (F64, F64) { (-104.56 * mm / 180.0, -146.52 * mm / 180.0) }
+fn along_bombast(mm: F64) -> Vector { Vector { x: -104.56, y: -146.52 }.times(mm / 180.0) }
 
-fn point_along_bombast(tab: BrowserTab, mm: F64) {
-  (x, y) = along_bombast(mm)
-  tab.point_at(css(".drawing"), x, y)
-}
+fn point_along_bombast(tab: BrowserTab, mm: F64) { point_at_place(tab, along_bombast(mm)) }
 
 test "dragging a planet stops the clock and stretches its arm, at any zoom" {
   set_time_limit(2m)
@@ -31,14 +30,14 @@ test "a touch that's interrupted puts the arm back and frees the clock" {
   set_time_limit(2m)
   tab = open_page(has_touch: true)
   (from, to) = (along_bombast(180.0), along_bombast(120.0))
-  tab.finger_down(css(".drawing"), from.0, from.1)
-  tab.finger_move(css(".drawing"), to.0, to.1)
+  tab.finger_down(css(".drawing"), from.x, from.y)
+  tab.finger_move(css(".drawing"), to.x, to.y)
 
   // The mouse, on Duchess, doesn't take over.
-  duchess = transform_of(tab, on_sheet("duchess"))
-  tab.point_at(css(".drawing"), duchess[0], duchess[1])
+  duchess = place_of(tab, on_sheet("duchess"))
+  point_at_place(tab, duchess)
   tab.pointer_down()
-  tab.point_at(css(".drawing"), duchess[0] + 30.0, duchess[1])
+  point_at_place(tab, duchess.plus(Vector { x: 30.0 }))
   tab.pointer_up()
   expect tab.texts(css("#length")) == ["120 mm"]
   tab.cancel_touch()
@@ -51,10 +50,10 @@ test "once a planet rules, a drag is measured from where the axle has swung to" 
   tab = open_page()
   tab.click("Hurry")
   wait(7s)
-  axle = transform_of(tab, "#axle")
-  tab.point_at(css(".drawing"), 0.0, 0.0)
+  axle = place_of(tab, "#axle")
+  point_at_place(tab, Vector {})
   tab.pointer_down()
-  tab.point_at(css(".drawing"), axle[0] / 2.0, axle[1] / 2.0)
+  point_at_place(tab, axle.times(0.5))
   tab.pointer_up()
   expect tab.texts(css("[role=tab][aria-selected=true], #length")) == ["Bombast", "90 mm"]
 }
@@ -82,8 +81,8 @@ test "only the main button seizes a planet" {
 }
 
 // Presses a point of the sheet, and returns the name of the planet that's then chosen.
-fn seized_at(tab: BrowserTab, x: F64, y: F64) -> Text {
-  tab.point_at(css(".drawing"), x, y)
+fn seized_at(tab: BrowserTab, place: Vector) -> Text {
+  point_at_place(tab, place)
   tab.pointer_down()
   tab.pointer_up()
   tab.texts(css("[role=tab][aria-selected=true]"))[0]
@@ -94,17 +93,14 @@ test "a press on Bombast seizes Bombast, though Duchess is passing" {
   tab = open_page()
   wait(1.25s)
   expect gap(tab, on_sheet("bombast"), on_sheet("duchess")) < 37.0
-  place = transform_of(tab, on_sheet("bombast"))
-  expect seized_at(tab, place[0], place[1]) == "Bombast"
+  place = place_of(tab, on_sheet("bombast"))
+  expect seized_at(tab, place) == "Bombast"
   expect tab.attribute(css(".candidate:has(.aimed-at)"), "data-planet") == "bombast"
 }
 
 // The planets whose rims come within so many millimeters of a point, going by the drawing.
-fn planets_within(margin: F64, places: [List<F64>], x: F64, y: F64) -> List<Planet> {
-  Planet.all.filter(planet => {
-    place = places[Int(planet)]
-    (place[0] - x).hypot(place[1] - y) < planet.radius + margin
-  })
+fn planets_within(margin: F64, places: [Vector], spot: Vector) -> List<Planet> {
+  Planet.all.filter(planet => places[Int(planet)].minus(spot).length() < planet.radius + margin)
 }
 
 test "in every close pass, a press on a planet or just beside it seizes that planet" {
@@ -118,18 +114,17 @@ test "in every close pass, a press on a planet or just beside it seizes that pla
   var pressed = Set<Planet>()
   for _ in 0..36 {
     wait(250ms)
-    places = Planet.all.map(planet => transform_of(tab, on_sheet(planet.name)))
+    places = Planet.all.map(planet => place_of(tab, on_sheet(planet.name)))
     for i, planet in Planet.all {
       for other in places {
-        (across, down) = (other[0] - places[i][0], other[1] - places[i][1])
-        if not (0.0 < across.hypot(down) < 60.0) { continue }
+        way = other.minus(places[i])
+        if not (0.0 < way.length() < 60.0) { continue }
 
         // These are just inside and just outside the rim, on the side that faces the other planet.
         for past_rim in [-3.0, 3.0] {
-          share = (planet.radius + past_rim) / across.hypot(down)
-          (x, y) = (places[i][0] + share * across, places[i][1] + share * down)
-          if planets_within(past_rim + 4.0, places, x, y) != [planet] { continue }
-          expect seized_at(tab, x, y) == planet.title
+          spot = places[i].plus(way.times((planet.radius + past_rim) / way.length()))
+          if planets_within(past_rim + 4.0, places, spot) != [planet] { continue }
+          expect seized_at(tab, spot) == planet.title
           pressed.add(planet)
         }
       }
@@ -142,13 +137,13 @@ test "in every close pass, a press on a planet or just beside it seizes that pla
 test "a hand that rests on Rime doesn't undo what the fixer has done for it" {
   set_time_limit(2m)
   tab = open_page()
-  rime = transform_of(tab, on_sheet("rime"))
-  tab.point_at(css(".drawing"), rime[0], rime[1])
+  rime = place_of(tab, on_sheet("rime"))
+  point_at_place(tab, rime)
   tab.pointer_down()
   tab.press("f")
   wait(100ms)
   expect tab.texts(css("#length, .forecast b")) == ["85 mm", "Rime"]
-  tab.point_at(css(".drawing"), rime[0] + 1.0, rime[1])
+  point_at_place(tab, rime.plus(Vector { x: 1.0 }))
   tab.pointer_up()
   expect tab.texts(css("#length, .forecast b")) == ["85 mm", "Rime"]
 }
@@ -243,13 +238,13 @@ test "a planet that's caught anywhere in a slide comes to rest where it's droppe
   ] {
     tab.type("Arm", "{setting}")
     wait(Duration.from_ms(slide_ms))
-    rime = transform_of(tab, on_sheet("rime"))
+    rime = place_of(tab, on_sheet("rime"))
 
     // A click doesn't stop the slide.
-    expect seized_at(tab, rime[0], rime[1]) == "Rime" and tab.value("Arm") == "{setting}"
-    share = F64(dropped_at) / rime[0].hypot(rime[1])
+    expect seized_at(tab, rime) == "Rime" and tab.value("Arm") == "{setting}"
+    share = F64(dropped_at) / rime.length()
     tab.pointer_down()
-    tab.point_at(css(".drawing"), share * rime[0], share * rime[1])
+    point_at_place(tab, rime.times(share))
     tab.pointer_up()
     wait(2s)
     expect gap(tab, "#axle", on_sheet("rime")).round() == F64(dropped_at)
@@ -281,8 +276,8 @@ test "each way that a pointer can go ends its own drag, and not another's" {
     point_along_bombast(tab, 120.0)
   } else {
     (from, to) = (along_bombast(180.0), along_bombast(120.0))
-    tab.finger_down(css(".drawing"), from.0, from.1)
-    tab.finger_move(css(".drawing"), to.0, to.1)
+    tab.finger_down(css(".drawing"), from.x, from.y)
+    tab.finger_move(css(".drawing"), to.x, to.y)
   }
 
   tab.fire_event(css(".planets"), ending)

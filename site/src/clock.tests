@@ -1,15 +1,15 @@
 import test_tabs { css, open_blank_tab, role, wait }
-import ./helpers { on_sheet, open_page, transform_of }
+import ./helpers { angle_of, on_sheet, open_page, place_of }
 
 with test_tabs
 
 test "a paused machine stands still, but can be rigged" {
   tab = open_page()
   tab.click("Pause")
-  place = transform_of(tab, on_sheet("rime"))
+  place = place_of(tab, on_sheet("rime"))
   tab.type("Arm", "85")
   wait(1m)
-  expect transform_of(tab, on_sheet("rime")) == place and tab.texts(css(".forecast b")) == ["Rime"]
+  expect place_of(tab, on_sheet("rime")) == place and tab.texts(css(".forecast b")) == ["Rime"]
   tab.click("Run")
   wait(2.5s)
   expect tab.texts(role(:timer)) == ["Bell in 13 s"]
@@ -22,9 +22,9 @@ test "hurrying lasts just until the bell" {
   wait(2s)
   expect tab.texts(role(:timer)) == ["Bell in 5 s"]
   wait(1.25s)
-  expect transform_of(tab, ".hand") == [0.0] and tab.texts(css(".ruler")) == ["Bombast"]
+  expect angle_of(tab, ".hand") == 0.0 and tab.texts(css(".ruler")) == ["Bombast"]
   wait(2s)
-  expect tab.texts(role(:timer)) == ["Bell in 38 s"] and transform_of(tab, ".hand") == [18.0]
+  expect tab.texts(role(:timer)) == ["Bell in 38 s"] and angle_of(tab, ".hand") == 18.0
 }
 
 test "a second press of Hurry slows the machine again" {

@@ -1,14 +1,17 @@
 import test_tabs { BrowserTab, css, role, wait }
-import ./helpers { gap, number_in, on_sheet, open_page, shown_setting, transform_of }
+import ./boxes { Vector }
+import ./helpers {
+  angle_of, gap, number_in, on_sheet, open_page, place_of, shown_setting, transform_of,
+}
 
 with test_tabs
 
 // How many degrees clockwise an arm turns in the next second.
 fn turn_in_a_second(tab: BrowserTab, planet: Str) -> F64 {
   arm = ".arm[data-planet={planet}]"
-  before = transform_of(tab, arm)[0]
+  before = angle_of(tab, arm)
   wait(1s)
-  (transform_of(tab, arm)[0] - before + 180.0).floor_mod(360.0) - 180.0
+  (angle_of(tab, arm) - before + 180.0).floor_mod(360.0) - 180.0
 }
 
 test "a gear with twice the teeth turns the arm twice as fast" {
@@ -25,9 +28,10 @@ test "an arm's wheel on the axle turns with it" {
   tab = open_page()
   for _ in 0..3 {
     wait(1s)
-    wheel = transform_of(tab, ".train[data-planet=rime] > :first-child")[2]
-    bearing = transform_of(tab, ".train[data-planet=rime]")[0]
-    arm = transform_of(tab, ".arm[data-planet=rime]")[0]
+    [_, _, wheel] = transform_of(tab, ".train[data-planet=rime] > :first-child")
+      else panic("a wheel is moved, and then turned")
+    bearing = angle_of(tab, ".train[data-planet=rime]")
+    arm = angle_of(tab, ".arm[data-planet=rime]")
     expect (bearing + wheel).floor_mod(360.0).is_near(arm, 0.02)
   }
 }
@@ -73,7 +77,7 @@ test "the forecast follows the tinkering, and comes true" {
   expect tab.texts(css(".forecast b")) == ["Rime"]
     and tab.is_visible("Now hands off until the bell.")
   wait(18.25s)
-  expect transform_of(tab, on_sheet("rime")) == [0.0, 0.0]
+  expect place_of(tab, on_sheet("rime")) == Vector {}
 }
 
 test "after the bell, the forecast is for the next election" {
@@ -95,7 +99,7 @@ test "the fixer says what it changed, and its planet wins" {
   wait(100ms)
   expect tab.is_visible("Rime is going to win already. The fixer keeps the fee.")
   wait(19s)
-  expect transform_of(tab, on_sheet("rime")) == [0.0, 0.0]
+  expect place_of(tab, on_sheet("rime")) == Vector {}
 }
 
 test "each change that the fixer reports is made, to the rivals' arms too" {
@@ -141,17 +145,17 @@ test "the clock stands still while the fixer works, and then goes on" {
   wait(260ms)
   if each(false, true) { tab.click("Hurry") }
   tab.click("Call the fixer for Moss")
-  place = transform_of(tab, on_sheet("vesper"))
+  place = place_of(tab, on_sheet("vesper"))
   var frames = 0
   while tab.is_visible("The fixer has stopped the clock…") {
-    expect transform_of(tab, on_sheet("vesper")) == place
+    expect place_of(tab, on_sheet("vesper")) == place
     wait(1ms)
     frames += 1
   }
 
   expect frames >= 3 and tab.texts(css(".forecast b")) == ["Moss"]
   wait(10ms)
-  expect transform_of(tab, on_sheet("vesper")) != place
+  expect place_of(tab, on_sheet("vesper")) != place
 }
 
 test "a fixer who's called too late changes nothing, and succeeds if asked again after the bell" {

@@ -1,7 +1,8 @@
 // Helpers with which the page tests open the page, work it and read its drawing.
 import test_tabs { BrowserTab, becomes_true, css, open_blank_tab, role }
+import ./boxes { Vector }
 import ./planets { Planet }
-import ./svg_text { numbers_in }
+import ./svg_text { numbers_in, points_in }
 
 // Four frames a second are enough to keep the machine in step with the clock. Each bell takes
 // one frame more, which shows the final readings.
@@ -19,6 +20,22 @@ pub fn transform_of(tab: BrowserTab, selector: Str) -> List<F64> {
   numbers_in(tab.attribute(css(selector), "transform") else panic("{selector} has no transform"))
 }
 
+// Where an element has been moved to, in millimeters.
+pub fn place_of(tab: BrowserTab, selector: Str) -> Vector {
+  [x, y] = transform_of(tab, selector) else panic("{selector} isn't just moved")
+  Vector { x, y }
+}
+
+// How far an element has been turned, in degrees.
+pub fn angle_of(tab: BrowserTab, selector: Str) -> F64 {
+  [degrees] = transform_of(tab, selector) else panic("{selector} isn't just turned")
+  degrees
+}
+
+pub fn point_at_place(tab: BrowserTab, place: Vector) {
+  tab.point_at(css(".drawing"), place.x, place.y)
+}
+
 // The drawing is a square of 1,090 mm, which just fits in its box.
 pub fn pixels_per_mm(tab: BrowserTab) -> F64 {
   sheet = tab.bounding_box(css(".drawing"))
@@ -29,13 +46,12 @@ pub fn on_sheet(planet: Str) -> Text { ".candidate[data-planet={planet}]" }
 
 pub fn in_pencil(planet: Str) -> Text { ".pencil[data-planet={planet}]" }
 
-pub fn places(tab: BrowserTab, drawn: Str) -> List<List<F64>> {
-  Planet.all.map(planet => transform_of(tab, "{drawn}[data-planet={planet.name}]"))
+pub fn places(tab: BrowserTab, drawn: Str) -> List<Vector> {
+  Planet.all.map(planet => place_of(tab, "{drawn}[data-planet={planet.name}]"))
 }
 
 pub fn gap(tab: BrowserTab, first: Str, second: Str) -> F64 {
-  (a, b) = (transform_of(tab, first), transform_of(tab, second))
-  (a[0] - b[0]).hypot(a[1] - b[1])
+  place_of(tab, first).minus(place_of(tab, second)).length()
 }
 
 pub fn number_in(tab: BrowserTab, selector: Str, attribute: Str) -> F64 {
@@ -78,10 +94,10 @@ pub fn arrows(tab: BrowserTab, drawn: Str) -> Text {
     name = tab.attribute(css(ballot), "data-to") else ""
     choice = Planet.from_name(name) else panic("the arrow is to nobody")
     path = tab.attribute(css(ballot), "d") else ""
-    numbers = numbers_in(path)
-    for (planet, at) in [(voter, 0), (choice, 6)] {
-      place = transform_of(tab, "{drawn}[data-planet={planet.name}]")
-      expect (place[0] - numbers[at]).hypot(place[1] - numbers[at + 1]) < planet.radius + 6.0
+    curve = points_in(path)
+    for (planet, end) in [(voter, curve[0]), (choice, curve[3])] {
+      place = place_of(tab, "{drawn}[data-planet={planet.name}]")
+      expect place.minus(end).length() < planet.radius + 6.0
     }
 
     name

@@ -1,5 +1,6 @@
 import test_tabs { BrowserTab, css, wait }
-import ./helpers { gap, number_in, on_sheet, open_page, transform_of }
+import ./boxes { Vector }
+import ./helpers { angle_of, gap, number_in, on_sheet, open_page, place_of }
 
 with test_tabs
 
@@ -55,7 +56,7 @@ test "the votes follow the gauges that are shown, which the bell then empties" {
   wait(15s)
 
   // This frame is the last beat before the bell.
-  expect transform_of(tab, ".hand") == [359.55]
+  expect angle_of(tab, ".hand") == 359.55
   leader = recount(tab)
   wait(250ms)
   expect tab.texts(css(".gauge, .votes td, .sums td")) == List.filled(42, "0")
@@ -63,7 +64,7 @@ test "the votes follow the gauges that are shown, which the bell then empties" {
   wait(1s)
   _ = recount(tab)
   wait(2s)
-  expect transform_of(tab, on_sheet(leader.name)) == [0.0, 0.0]
+  expect place_of(tab, on_sheet(leader.name)) == Vector {}
 }
 
 test "each gauge and each count of votes is under the right names" {

@@ -1,7 +1,7 @@
 // Pinching, zooming and resizing, none of which may rig the race.
 import test_tabs { BoundingBox, BrowserTab, css, role, wait }
 import ./boxes { Vector }
-import ./helpers { on_sheet, open_page, pixels_per_mm, transform_of }
+import ./helpers { on_sheet, open_page, pixels_per_mm, place_of }
 import ./planets { Planet }
 
 with test_tabs
@@ -19,11 +19,6 @@ fn spot_at(tab: BrowserTab, mm: Vector) -> Vector {
     x: sheet.x - stage.x + sheet.width / 2.0,
     y: sheet.y - stage.y + sheet.height / 2.0,
   }.plus(mm.times(pixels_per_mm(tab)))
-}
-
-fn place_of(tab: BrowserTab, selector: Str) -> Vector {
-  numbers = transform_of(tab, selector)
-  Vector { x: numbers[0], y: numbers[1] }
 }
 
 fn land(tab: BrowserTab, finger: Int, spot: Vector) {

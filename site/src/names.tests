@@ -1,5 +1,7 @@
 import test_tabs { BrowserTab, css, wait }
-import ./helpers { number_in, on_sheet, open_page, pixels_per_mm, slide_to, transform_of }
+import ./helpers {
+  number_in, on_sheet, open_page, pixels_per_mm, place_of, point_at_place, slide_to,
+}
 import ./svg_text { points_in }
 
 with test_tabs
@@ -44,18 +46,18 @@ test "a press on the ruler's name, out beyond its crown, chooses the ruler" {
   set_time_limit(2m)
   tab = open_page()
   wait(22s)
-  name = transform_of(tab, "{on_sheet("bombast")} text")
-  tab.point_at(css(".drawing"), name[0], name[1])
+  name = place_of(tab, "{on_sheet("bombast")} text")
+  point_at_place(tab, name)
   tab.pointer_down()
   tab.pointer_up()
-  expect name[0].hypot(name[1]) > 66.0 and tab.texts(css("[aria-selected=true]")) == ["Bombast"]
+  expect name.length() > 66.0 and tab.texts(css("[aria-selected=true]")) == ["Bombast"]
 }
 
 // `layer` selects the real machine or the sketch, and `drawn` its planets.
 fn check_leader(tab: BrowserTab, layer: Str, drawn: Str, planet: Planet, pixels: F64) {
   (leader, body) =
     ("{layer} .leader[data-planet={planet.name}]", "{drawn}[data-planet={planet.name}]")
-  expect transform_of(tab, leader) == transform_of(tab, body)
+  expect place_of(tab, leader) == place_of(tab, body)
   corners = points_in(tab.attribute(css(leader), "d") else "")
 
   // Its tip is on its own planet, and it broadens to so many pixels, where a pen has one at most.
@@ -65,10 +67,10 @@ fn check_leader(tab: BrowserTab, layer: Str, drawn: Str, planet: Planet, pixels:
 
   // Its other end is inside the frame, and so is the name.
   frame = "{layer} [data-frame={planet.name}] rect"
-  corner = transform_of(tab, frame)
+  corner = place_of(tab, frame)
   for end in corners[1..3] {
-    expect 0.0 < end.x - corner[0] < number_in(tab, frame, "width")
-    expect 0.0 < end.y - corner[1] < number_in(tab, frame, "height")
+    expect 0.0 < end.x - corner.x < number_in(tab, frame, "width")
+    expect 0.0 < end.y - corner.y < number_in(tab, frame, "height")
   }
 
   (outer, name) = (tab.bounding_box(css(frame)), tab.bounding_box(css("{body} text")))

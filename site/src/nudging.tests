@@ -1,8 +1,9 @@
 // Nudging, from the page. The first six tests are the cases that the owner gave.
 import test_tabs { BrowserTab, css, role, wait }
+import ./boxes { Vector }
 import ./helpers {
-  board_in, gap, hurry_to_bell, in_pencil, on_sheet, open_page, places, shown_setting, slide_to,
-  transform_of,
+  angle_of, board_in, gap, hurry_to_bell, in_pencil, on_sheet, open_page, place_of, places,
+  shown_setting, slide_to,
 }
 
 with test_tabs
@@ -10,8 +11,8 @@ with test_tabs
 // From the old axle, in degrees clockwise from straight up. A rehearsal only agrees with the drawn
 // axle while the old Sun rules.
 fn bearing(tab: BrowserTab, selector: Str) -> Text {
-  (axle, place) = (transform_of(tab, "#axle"), transform_of(tab, selector))
-  (place[0] - axle[0]).atan2(axle[1] - place[1]).to_degrees().floor_mod(360.0).to_fixed(1)
+  (axle, place) = (place_of(tab, "#axle"), place_of(tab, selector))
+  (place.x - axle.x).atan2(axle.y - place.y).to_degrees().floor_mod(360.0).to_fixed(1)
 }
 
 fn forecast(tab: BrowserTab) -> Text { tab.texts(css(".forecast p"))[0] }
@@ -88,7 +89,7 @@ test "a nudged ruler stays in the very middle" {
   tab.click(role(:tab, "Bombast"))
   tab.press("c")
   for _ in 0..121 {
-    expect transform_of(tab, on_sheet("bombast")) == [0.0, 0.0]
+    expect place_of(tab, on_sheet("bombast")) == Vector {}
     wait(250ms)
   }
 
@@ -157,7 +158,7 @@ test "while the clock is held, an outline shows where the planet is bound, and t
   expect tab.count(css(".destination")) == 0 and bearing(tab, on_sheet("rime")) == "44.3"
   for (keys, degrees, arc) in [("c", 30.0, "1 216.5 125.0"), ("x x x", 300.0, "0 125.0 -216.5")] {
     for key in keys.words() { tab.press(key) }
-    expect transform_of(tab, ".arm[data-planet=rime] .destination") == [degrees]
+    expect angle_of(tab, ".arm[data-planet=rime] .destination") == degrees
     expect (tab.attribute(css(".swing"), "d") else "").ends_with(arc)
   }
 

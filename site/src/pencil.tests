@@ -1,7 +1,8 @@
 import test_tabs { css, wait }
+import ./boxes { Vector }
 import ./helpers {
-  arrows, gap, hurry_to_bell, in_pencil, on_sheet, open_page, places, set_all_in_step, slide_to,
-  transform_of,
+  arrows, gap, hurry_to_bell, in_pencil, on_sheet, open_page, place_of, places, point_at_place,
+  set_all_in_step, slide_to,
 }
 
 with test_tabs
@@ -35,12 +36,12 @@ test "in a procession, the pencil ruler starts on the real one and ends in the m
   wait(16.25s)
   tab.click("Rehearse")
   slide_to(tab, 39s)
-  bombast = transform_of(tab, in_pencil("bombast"))
+  bombast = place_of(tab, in_pencil("bombast"))
   expect places(tab, ".pencil") == places(tab, ".candidate")
-  expect bombast[0].hypot(bombast[1]).round() == 133.0
+  expect bombast.length().round() == 133.0
   for before_bell in [37s, 50ms, 0s] {
     slide_to(tab, before_bell)
-    expect transform_of(tab, in_pencil("bombast")) == [0.0, 0.0]
+    expect place_of(tab, in_pencil("bombast")) == Vector {}
   }
 }
 
@@ -70,10 +71,10 @@ test "a pencil planet can't be dragged, but a real one can, even from under its 
   tab.click("Rehearse")
   for (before_bell, length) in [(5s, "250 mm"), (15s, "125 mm")] {
     slide_to(tab, before_bell)
-    rime = transform_of(tab, in_pencil("rime"))
-    tab.point_at(css(".drawing"), rime[0], rime[1])
+    rime = place_of(tab, in_pencil("rime"))
+    point_at_place(tab, rime)
     tab.pointer_down()
-    tab.point_at(css(".drawing"), rime[0] / 2.0, rime[1] / 2.0)
+    point_at_place(tab, rime.times(0.5))
     tab.pointer_up()
     wait(2s)
     expect tab.texts(css("[role=timer], #length")) == ["Bell in 15 s", length]

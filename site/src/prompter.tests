@@ -1,6 +1,8 @@
 import test_tabs { BrowserTab, css, role, wait }
+import ./boxes { Vector }
 import ./helpers {
-  board_in, hurry_to_bell, number_in, on_sheet, open_page, set_all_in_step, slide_to, transform_of,
+  angle_of, board_in, hurry_to_bell, number_in, on_sheet, open_page, place_of, set_all_in_step,
+  slide_to,
 }
 
 with test_tabs
@@ -49,7 +51,7 @@ test "a rehearsal holds the clock, which then goes on paused, running or hurried
   expect tab.is_disabled("Hurry") and tab.is_disabled(if key == "p" { "Run" } else { "Pause" })
   tab.press(each("p", "h"))
   wait(1m)
-  expect transform_of(tab, ".hand") == [225.0]
+  expect angle_of(tab, ".hand") == 225.0
   tab.press(each("e", "escape"))
   wait(1s)
   expect tab.texts(role(:timer)) == [timer]
@@ -68,7 +70,8 @@ test "merely looking changes no election, medal or flower" {
   wait(104s)
   expect tab.texts(css(".ruler")) == ["The Old Sun"] and tab.is_visible("0 of 6")
   tab.click("Rehearse")
-  expect tab.screen() == before and transform_of(tab, on_sheet("bombast")) == [-104.56, -146.52]
+  expect tab.screen() == before
+    and place_of(tab, on_sheet("bombast")) == Vector { x: -104.56, y: -146.52 }
   wait(3.75s)
   expect tab.texts(css(".ruler")) == ["Bombast"]
   for page in [tab, untouched] {

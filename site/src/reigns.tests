@@ -1,5 +1,6 @@
 import test_tabs { BrowserTab, css, role, wait }
-import ./helpers { hurry_to_bell, on_sheet, open_page, transform_of }
+import ./boxes { Vector }
+import ./helpers { hurry_to_bell, on_sheet, open_page, place_of }
 import ./svg_text { numbers_in, points_in }
 
 with test_tabs
@@ -121,7 +122,7 @@ test "with the fixer's help, all six are crowned in turn" {
     hurry_to_bell(tab)
     wait(3.25s)
     expect tab.texts(css(".ruler")) == [planet.title]
-    expect transform_of(tab, on_sheet(planet.name)) == [0.0, 0.0]
+    expect place_of(tab, on_sheet(planet.name)) == Vector {}
   }
 
   expect tab.has_text(css(".honors"), "Maker of suns!") and tab.count(css(".gallery li")) == 6

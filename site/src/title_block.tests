@@ -1,5 +1,5 @@
 import test_tabs { css, role, wait }
-import ./helpers { on_sheet, open_page, shown_setting, transform_of }
+import ./helpers { on_sheet, open_page, place_of, shown_setting }
 
 with test_tabs
 
@@ -9,9 +9,9 @@ test "unrigging restores every arm's setting, and moves no planet" {
   tab.click(role(:tab, "Moss"))
   tab.click("Reverse")
   wait(3s)
-  place = transform_of(tab, on_sheet("rime"))
+  place = place_of(tab, on_sheet("rime"))
   tab.click("Unrig")
-  expect tab.is_visible("Clockwise") and transform_of(tab, on_sheet("rime")) == place
+  expect tab.is_visible("Clockwise") and place_of(tab, on_sheet("rime")) == place
   tab.click(role(:tab, "Rime"))
   expect tab.is_visible("250 mm")
 }
