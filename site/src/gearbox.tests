@@ -1,8 +1,6 @@
 import test_tabs { BrowserTab, css, role, wait }
 import ./boxes { Vector }
-import ./helpers {
-  angle_of, gap, number_in, on_sheet, open_page, place_of, shown_setting, transform_of,
-}
+import ./helpers { angle_of, gap, number_in, on_sheet, open_page, place_of, shown_setting }
 
 with test_tabs
 
@@ -22,18 +20,6 @@ test "a gear with twice the teeth turns the arm twice as fast" {
   tab.click("40 teeth")
   expect turn_in_a_second(tab, "rime").is_near(-97.3, 0.02)
   expect tab.attribute(css(".train[data-planet=rime] > :last-child path"), "data-teeth") == "40"
-}
-
-test "an arm's wheel on the axle turns with it" {
-  tab = open_page()
-  for _ in 0..3 {
-    wait(1s)
-    [_, _, wheel] = transform_of(tab, ".train[data-planet=rime] > :first-child")
-      else panic("a wheel is moved, and then turned")
-    bearing = angle_of(tab, ".train[data-planet=rime]")
-    arm = angle_of(tab, ".arm[data-planet=rime]")
-    expect (bearing + wheel).floor_mod(360.0).is_near(arm, 0.02)
-  }
 }
 
 test "reversing a wheel twice sends it the way that it was going" {

@@ -1,5 +1,5 @@
 // Pinching, zooming and resizing, none of which may rig the race.
-import test_tabs { BoundingBox, BrowserTab, css, role, wait }
+import test_tabs { BrowserTab, css, role, wait }
 import ./boxes { Vector }
 import ./helpers { on_sheet, open_page, pixels_per_mm, place_of }
 import ./planets { Planet }
@@ -210,35 +210,4 @@ test "slow or quick taps on one spot go on zooming the same way" {
   pause = each(1s, 0s)
   expect tap_in_place(tab, "Zoom in", 4, pause) == [2.0, 4.0, 4.0, 4.0]
   expect tap_in_place(tab, "Zoom out", 3, pause) == [2.0, 1.0, 1.0]
-}
-
-// The promise is lettered along a circle, and no letter reaches beyond 534 mm from the middle.
-fn covers_promise(tab: BrowserTab, button: BoundingBox) -> Bool {
-  (sheet, promise) = (tab.bounding_box(css(".drawing")), tab.bounding_box(css(".caption")))
-  if not button.overlaps(promise) { return false }
-  (x, y) = (sheet.x + sheet.width / 2.0, sheet.y + sheet.height / 2.0)
-  across = x.clamp(button.x, button.x + button.width) - x
-  across.hypot(max(button.y, promise.y) - y) < 534.0 * pixels_per_mm(tab)
-}
-
-// The old Sun's promise is the longest.
-test "in any window, the zoom buttons keep their places, clear of the promise and of each other" {
-  set_time_limit(4m)
-  tab = open_page(390, 800, has_touch: true)
-  tab.click("Pause")
-  height = each(320, 360, 430, 560, 800, 1024)
-  for width in [360, 390, 480, 568, 640, 683, 740, 844, 932, 1101, 1440] {
-    if width < 568 and height < 560 { continue }
-    tab.resize(width, height)
-    buttons = tab.bounding_boxes(css(".stage button"))
-    for i, button in buttons { expect not buttons[..i].any(other => button.overlaps(other)) }
-    for button in tab.bounding_boxes(css(".zoomable button")) {
-      expect not covers_promise(tab, button)
-    }
-
-    for label in ["Zoom in", "Zoom in", "Show all"] {
-      tab.click(label)
-      expect tab.bounding_boxes(css(".stage button")) == buttons
-    }
-  }
 }

@@ -96,7 +96,7 @@ test "nudges add up, however they're spaced and whatever the settings do meanwhi
   expect nudged.arms[..5] == plain.arms[..5] and nudged.arm(:rime).extent == plain.arm(:rime).extent
 }
 
-test "ticks put an arm that's never nudged just where a turn of 37,000 parts did" {
+test "at every millisecond of a cycle, an arm that's never nudged is just where its gear puts it" {
   arm = Arm(Setting { gear: 3, length: 250 })
   for ms in 0..cycle_ms {
     expect arm.after(ms).tip() == Point.polar(25_000, F64(3 * ms % 37_000) * 360.0 / 37_000.0)

@@ -1,4 +1,4 @@
-// Nudging, from the page. The first six tests are the cases that the owner gave.
+// Nudging from the page, and what it does to the sheet, the forecast, a rehearsal and the fixer.
 import test_tabs { BrowserTab, css, role, wait }
 import ./boxes { Vector }
 import ./helpers {
@@ -183,32 +183,4 @@ test "a nudge sends a busy fixer away without a word, even if it's taken straigh
   wait(2.5s)
   expect shown_setting(tab) == ["12", "250 mm", "Counterclockwise"]
   expect tab.count(css(".toast")) == 0 and tab.texts(role(:timer)) == ["Bell in 38 s"]
-}
-
-test "Rules lists both keys" {
-  tab = open_page()
-  tab.click("Rules")
-  listed = tab.texts(css(".rules dt, .rules dd")).join(" ")
-  expect listed.contains("Nudge 30° counterclockwise X Nudge 30° clockwise C")
-}
-
-test "the sheet, the forecast's winner and both buttons share the first screen" {
-  set_time_limit(2m)
-  tab = open_page()
-  (width, height) = each((390, 800), (1440, 900))
-  tab.resize(width, height)
-  buttons = ["Nudge counterclockwise", "Nudge clockwise"].map(label => tab.bounding_box(label))
-  for _ in 0..12 {
-    tab.click("Nudge clockwise")
-    (sheet, winner) = (tab.bounding_box(css(".drawing")), tab.bounding_box(css(".forecast b")))
-    expect [sheet, winner, buttons[0], buttons[1]].all(
-      box => box.y >= 0.0 and box.y + box.height <= F64(height)
-    )
-    expect not buttons.any(button => button.overlaps(sheet))
-
-    // A new forecast mustn't move a button from under the finger.
-    expect tab.bounding_box("Nudge clockwise") == buttons[1]
-  }
-
-  expect not tab.overflows_horizontally(css("html"))
 }

@@ -10,7 +10,7 @@ pub fn download(reign: Reign) {
   Files.download(File([engraving(reign).text()], "election-for-the-sun-{reign.number + 1}.svg"))
 }
 
-fn engraving(reign: Reign) -> Html {
+pub fn engraving(reign: Reign) -> Html {
   scale = 450.0 / max(reign.flower.radius_mm, 100.0)
   var washes = List<Html>(), lines = List<Html>()
   for pen in Planet.all {

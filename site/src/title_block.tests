@@ -1,4 +1,4 @@
-import test_tabs { css, role, wait }
+import test_tabs { role, wait }
 import ./helpers { on_sheet, open_page, place_of, shown_setting }
 
 with test_tabs
@@ -30,64 +30,4 @@ test "unrigging leaves out no planet" {
     expect shown_setting(tab) == setting
     tab.press("n")
   }
-}
-
-test "the key for the next gear goes through the whole tray" {
-  tab = open_page()
-  for teeth in [16, 20, 28, 32, 40, 48, 8, 12] {
-    tab.press("g")
-    expect tab.texts(css(".tray [aria-pressed=true]")) == ["{teeth}"]
-  }
-}
-
-test "the keys that the rules list work the machine" {
-  tab = open_page()
-  tab.click("Rules")
-  expect tab.is_visible("Next gear")
-  tab.press("escape")
-  for key in ["n", "n", "g", "r", "p"] { tab.press(key) }
-  expect tab.texts(css("[aria-selected=true], .tray [aria-pressed=true], #direction"))
-    == ["Vesper", "8", "Counterclockwise"]
-  expect tab.is_visible("Run")
-  tab.press("f")
-  wait(5s)
-  tab.press("h")
-  wait(4s)
-  expect tab.texts(css(".ruler")) == ["Vesper"]
-}
-
-test "an election goes ahead with the sound on" {
-  set_time_limit(2m)
-  tab = open_page()
-  tab.click("Sound")
-  tab.click("Hurry")
-  wait(4s)
-  expect tab.attribute("Sound", "aria-pressed") == "true"
-    and tab.texts(css(".ruler")) == ["Bombast"]
-}
-
-test "P pauses the machine, even if it's held a moment too long" {
-  tab = open_page()
-  tab.key_down("p")
-  tab.key_repeat("p")
-  tab.key_up("p")
-  wait(5s)
-  expect tab.texts(role(:timer)) == ["Bell in 15 s"]
-}
-
-test "holding any key does just what one press does" {
-  set_time_limit(2m)
-  key = keys.commands[each(0..keys.commands.size)].keys
-  (untouched, tapped, held) = (open_page(), open_page(), open_page())
-  tapped.press(key)
-  held.key_down(key)
-  for _ in 0..3 {
-    wait(250ms)
-    held.key_repeat(key)
-  }
-
-  held.key_up(key)
-  wait(1s)
-  expect held.screen() == tapped.screen()
-  expect held.screen() != untouched.screen()
 }

@@ -1,10 +1,11 @@
 // A wash has to cover just the paper that its line cuts off from the edge of the sheet. These tests
 // find that paper by flooding a grid of spots, and share no code with the page.
-import ./boxes { Vector }
-import ./chronicle { Chronicle }
+import ./chronicle { Chronicle, Reign }
 import ./geometry { Point }
 import ./machine { Arm, Machine, Setting }
 import ./orrery { Orrery }
+import ./planets { Planet }
+import ./plate { engraving }
 import ./svg_text { points_in }
 
 // This is positive on one side of the line from a to b, and negative on the other.
