@@ -37,6 +37,24 @@ test "a second press of Hurry slows the machine again" {
   expect tab.texts(role(:timer)) == ["Bell in 9 s"]
 }
 
+test "Hurry starts a paused machine, which goes on at its ordinary pace after the bell" {
+  tab = open_page()
+  for label in ["Pause", "Hurry"] { tab.click(label) }
+
+  // That's 15 s at five times the pace, and the bell's own frame.
+  wait(3.25s)
+  expect angle_of(tab, ".hand") == 0.0 and tab.texts(css(".ruler")) == ["Bombast"]
+  wait(2s)
+  expect angle_of(tab, ".hand") == 18.0
+}
+
+test "a pause ends a hurry" {
+  tab = open_page()
+  for label in ["Hurry", "Pause", "Run"] { tab.click(label) }
+  wait(2.5s)
+  expect tab.texts(role(:timer)) == ["Bell in 13 s"]
+}
+
 test "no election is held while the tab is hidden" {
   tab = open_page()
   tab.hide()

@@ -1,5 +1,5 @@
-import test_tabs { BrowserTab, css, wait }
-import ./helpers { board_in, hurry_to_bell, open_page, set_all_in_step }
+import test_tabs { BrowserTab, css, role, wait }
+import ./helpers { board_in, forecast, hurry_to_bell, open_page, set_all_in_step }
 
 with test_tabs
 
@@ -65,4 +65,22 @@ test "a count shows who abstained, and says when the order of the ballot settled
     "Duchess abstained",
     "Rime backed Cinder",
   ]
+}
+
+test "if nobody votes, Rime is elected by default, with no arrows and six abstentions" {
+  set_time_limit(2m)
+  tab = open_page()
+  tab.click("Pause")
+  set_all_in_step(tab, 250)
+  tab.click(role(:tab, "Cinder"))
+  tab.type("Arm", "60")
+  tab.click("Run")
+  hurry_to_bell(tab)
+  expect tab.texts(css(".ruler")) == ["Bombast"] and tab.count(css(".ballot")) > 0
+  expect forecast(tab) == "Rime wins by default, with no votes cast."
+  hurry_to_bell(tab)
+  expect tab.texts(css(".ruler")) == ["Rime"] and tab.count(css(".ballot")) == 0
+  expect tab.is_visible("Elected by default, with no votes cast.")
+  tab.click("See the count")
+  expect tab.texts(css(".count li")) == Planet.all.map(voter => "{voter.title} abstained")
 }

@@ -88,6 +88,17 @@ test "the fixer says what it changed, and its planet wins" {
   expect place_of(tab, on_sheet("rime")) == Vector {}
 }
 
+test "the fixer's report is still shown after 7 s, and has gone after 10" {
+  tab = open_page()
+  tab.click("Pause")
+  tab.click("Call the fixer for Rime")
+  report = "Nobody saw a thing. Rime now has an arm of 85 mm."
+  wait(7s)
+  expect tab.is_visible(report)
+  wait(3s)
+  expect not tab.is_visible(report)
+}
+
 test "each change that the fixer reports is made, to the rivals' arms too" {
   set_time_limit(2m)
   tab = open_page()

@@ -78,6 +78,14 @@ pub fn shown_setting(tab: BrowserTab) -> List<Text> {
   tab.texts(css(".tray [aria-pressed=true], #length, #direction"))
 }
 
+// The forecast's first sentence, which names the winner.
+pub fn forecast(tab: BrowserTab) -> Text { tab.texts(css(".forecast p"))[0] }
+
+// The "votes" or the "sums" on the page's own board.
+pub fn board_row(tab: BrowserTab, name: Str) -> Text {
+  tab.texts(css(".hustings .{name} td")).join(" ")
+}
+
 // Every reading, count of votes and sum on the board that's inside an element.
 pub fn board_in(tab: BrowserTab, selector: Str) -> List<Text> {
   figures = tab.texts(css("{selector} .gauge, {selector} .votes td, {selector} .sums td"))
@@ -111,3 +119,6 @@ pub fn slide_to(tab: BrowserTab, before_bell: Duration) {
   last = number_in(tab, "#cue", "max").to_int_clamped()
   tab.type("Moment to rehearse", "{last - before_bell.ms() / 50}")
 }
+
+// The moment that a rehearsal shows, or nothing while it's closed.
+pub fn moment(tab: BrowserTab) -> Text { tab.texts(css(".prompter h2 small")).join("") }

@@ -1,7 +1,9 @@
 // Pinching, zooming and resizing, none of which may rig the race.
 import test_tabs { BrowserTab, css, role, wait }
 import ./boxes { Vector }
-import ./helpers { on_sheet, open_page, pixels_per_mm, place_of }
+import ./helpers {
+  board_row, moment, on_sheet, open_page, pixels_per_mm, place_of, point_at_place, slide_to,
+}
 import ./planets { Planet }
 
 with test_tabs
@@ -81,6 +83,20 @@ test "a second finger undoes a drag and frees the clock, and the first then drag
   tab.click("See the count")
   expect tab.texts(css(".verdict"))[0].starts_with("Bombast won")
   expect tab.texts(css(".count .sums td")).join(" ") == "107 155 181 140 76 33"
+}
+
+test "three fingers on real planets zoom a rehearsal, and change nothing in it" {
+  set_time_limit(2m)
+  tab = open_page(390, 800, has_touch: true)
+  tab.click("Rehearse")
+  slide_to(tab, 5s)
+  spots = ["vesper", "moss", "bombast"].map(name => spot_at(tab, place_of(tab, on_sheet(name))))
+  middle = spots[0].plus(spots[1]).plus(spots[2]).times(1.0 / 3.0)
+  for i, spot in spots { land(tab, i + 1, spot) }
+  for i, spot in spots { slide(tab, i + 1, spot.toward(middle, -30.0)) }
+  for finger in 1..=3 { tab.finger_up(finger: finger) }
+  expect zoom(tab) > 1.1 and arms(tab) == makers_arms
+  expect moment(tab) == "5.00 s before the bell" and board_row(tab, "votes") == "1 1 0 1 2 1"
 }
 
 type Landing = planet | name | paper | margin
@@ -189,6 +205,22 @@ test "whatever moves the sheet under a hand that holds a planet leaves its arm a
   tab.pointer_up()
   wait(2.5s)
   expect tab.texts(css("[role=timer], #length")) == ["Bell in 13 s", "110 mm"]
+}
+
+test "a resize undoes a drag in a rehearsal, whose board and forecast go back with it" {
+  set_time_limit(2m)
+  tab = open_page(1440, 900)
+  tab.click("Rehearse")
+  rime = place_of(tab, on_sheet("rime"))
+  point_at_place(tab, rime)
+  tab.pointer_down()
+  point_at_place(tab, rime.times(85.0 / 250.0))
+  expect tab.texts(css("#length, .forecast b")) == ["85 mm", "Rime"]
+  expect board_row(tab, "sums") == "193 225 219 135 62 208"
+  tab.resize(1400, 800)
+  tab.pointer_up()
+  expect tab.texts(css("#length, .forecast b")) == ["250 mm", "Bombast"]
+  expect board_row(tab, "sums") == "107 155 181 140 76 33" and moment(tab) == "At the bell"
 }
 
 // Taps so many times where a button now stands, and gives the zoom after each.

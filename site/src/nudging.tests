@@ -1,9 +1,9 @@
 // Nudging from the page, and what it does to the sheet, the forecast, a rehearsal and the fixer.
-import test_tabs { BrowserTab, css, role, wait }
+import test_tabs { BrowserTab, becomes_true, css, role, wait }
 import ./boxes { Vector }
 import ./helpers {
-  angle_of, board_in, gap, hurry_to_bell, in_pencil, on_sheet, open_page, place_of, places,
-  shown_setting, slide_to,
+  angle_of, board_in, forecast, gap, hurry_to_bell, in_pencil, moment, on_sheet, open_page,
+  place_of, places, shown_setting, slide_to,
 }
 
 with test_tabs
@@ -14,8 +14,6 @@ fn bearing(tab: BrowserTab, selector: Str) -> Text {
   (axle, place) = (place_of(tab, "#axle"), place_of(tab, selector))
   (place.x - axle.x).atan2(axle.y - place.y).to_degrees().floor_mod(360.0).to_fixed(1)
 }
-
-fn forecast(tab: BrowserTab) -> Text { tab.texts(css(".forecast p"))[0] }
 
 fn verdict(tab: BrowserTab) -> Text {
   tab.click("See the count")
@@ -40,6 +38,25 @@ test "a nudge shows in an open rehearsal, and lasts from one bell to the next" {
     hurry_to_bell(tab)
     expect bearing(tab, on_sheet("rime")) == degrees
   }
+}
+
+test "a nudge just before the bell is cut short by it, and finished in the next term" {
+  set_time_limit(2m)
+  tab = open_page()
+  wait(14.5s)
+  tab.set_frame_rate(20)
+  expect becomes_true(1s, () => angle_of(tab, ".hand") == 359.1)
+  tab.click("Rehearse")
+  expect tab.attribute("Moment to rehearse", "max") == "2"
+  expect bearing(tab, in_pencil("rime")) == "326.4"
+  tab.click("Nudge clockwise")
+  expect bearing(tab, in_pencil("rime")) == "338.4"
+  tab.set_frame_rate(4)
+  tab.click("Rehearse")
+  wait(1s)
+  expect tab.texts(css(".ruler")) == ["Bombast"]
+  hurry_to_bell(tab)
+  expect tab.texts(css(".ruler")) == ["Cinder"] and bearing(tab, on_sheet("rime")) == "268.9"
 }
 
 test "two nudges by the key, against its wheel, win Vesper the election" {
@@ -146,7 +163,7 @@ test "a nudge leaves the slider and the real planets where they are" {
   slide_to(tab, 5s)
   board = board_in(tab, ".hustings")
   tab.press("c")
-  expect tab.texts(css(".prompter h2 small")) == ["5.00 s before the bell"]
+  expect moment(tab) == "5.00 s before the bell"
   expect board_in(tab, ".hustings") != board and places(tab, ".candidate") == present
   tab.press("x")
   expect board_in(tab, ".hustings") == board

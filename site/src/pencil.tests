@@ -1,8 +1,8 @@
 import test_tabs { css, wait }
 import ./boxes { Vector }
 import ./helpers {
-  arrows, gap, hurry_to_bell, in_pencil, on_sheet, open_page, place_of, places, point_at_place,
-  set_all_in_step, slide_to,
+  arrows, gap, hurry_to_bell, in_pencil, moment, on_sheet, open_page, place_of, places,
+  point_at_place, set_all_in_step, slide_to,
 }
 
 with test_tabs
@@ -50,7 +50,7 @@ test "a new length has yet to move the real planet, but has moved the pencil one
   tab.click("Rehearse")
   slide_to(tab, 5s)
   tab.type("Arm", "100")
-  expect tab.texts(css(".prompter h2 small")) == ["5.00 s before the bell"]
+  expect moment(tab) == "5.00 s before the bell"
   expect gap(tab, "#axle", on_sheet("rime")).is_near(250.0, 0.02)
   expect gap(tab, "#axle", in_pencil("rime")).is_near(100.0, 0.02)
 }

@@ -1,26 +1,23 @@
 import test_tabs { BrowserTab, css, role, wait }
 import ./boxes { Vector }
 import ./helpers {
-  angle_of, board_in, hurry_to_bell, number_in, on_sheet, open_page, place_of, set_all_in_step,
-  slide_to,
+  angle_of, board_in, board_row, hurry_to_bell, moment, number_in, on_sheet, open_page, place_of,
+  set_all_in_step, slide_to,
 }
 
 with test_tabs
-
-fn row(tab: BrowserTab, name: Str) -> Text { tab.texts(css(".hustings .{name} td")).join(" ") }
-
-fn moment(tab: BrowserTab) -> Text { tab.texts(css(".prompter h2 small")).join("") }
 
 test "a rehearsal opens at the bell, and the board follows its slider back to now" {
   tab = open_page()
   present = board_in(tab, ".hustings")
   tab.click("Rehearse")
   expect tab.texts(css(".hustings h2")) == ["Goodwill in rehearsal At the bell"]
-  expect row(tab, "votes") == "1 1 1 2 1 0" and row(tab, "sums") == "107 155 181 140 76 33"
+  expect board_row(tab, "votes") == "1 1 1 2 1 0"
+    and board_row(tab, "sums") == "107 155 181 140 76 33"
   slide_to(tab, 15s)
   expect tab.value("Moment to rehearse") == "0" and board_in(tab, ".hustings") == present
   slide_to(tab, 5s)
-  expect moment(tab) == "5.00 s before the bell" and row(tab, "votes") == "1 1 0 1 2 1"
+  expect moment(tab) == "5.00 s before the bell" and board_row(tab, "votes") == "1 1 0 1 2 1"
   tab.click("Rehearse")
   expect board_in(tab, ".hustings") == present and tab.count(css(".prompter, .rehearsed")) == 0
   tab.click("Rehearse")
