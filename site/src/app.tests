@@ -1,6 +1,6 @@
 import test_tabs { css, role }
-import ./boxes { Vector }
 import ./helpers { gap, on_sheet, open_page, place_of }
+import ./vector { Vector }
 
 with test_tabs
 

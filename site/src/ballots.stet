@@ -1,8 +1,9 @@
 // An arrow on the sheet from each voter to its choice.
-import ./boxes { Vector }
+import ./drafting { coordinates, line_between }
 import ./election { Poll }
-import ./geometry { Point, mm_between, to_mm }
+import ./geometry { Point, mm_between }
 import ./planets { Planet }
+import ./vector { Vector }
 
 const barb_mm = 17.0
 
@@ -59,8 +60,6 @@ fn Arrow.point_at(self, share: F64) -> Vector {
 
 fn Arrow.path(self) -> Text {
   tip = @curve[3]
-  barbs = [-28.0, 28.0].map(turn => "M{at(tip.moved(barb_mm, @backward + turn))} L{at(tip)}")
-  "M{at(@curve[0])} C{at(@curve[1])} {at(@curve[2])} {at(tip)} {barbs.join(" ")}"
+  barbs = [-28.0, 28.0].map(turn => line_between(tip.moved(barb_mm, @backward + turn), tip))
+  "M{coordinates(@curve[0])} C{@curve[1..].map(coordinates).join(" ")} {barbs.join(" ")}"
 }
-
-fn at(place: Point) -> Text { "{to_mm(place.x)} {to_mm(place.y)}" }

@@ -1,23 +1,5 @@
-// Upright boxes on the sheet, and how to part them. Nothing here has to be exact, so it's all in
-// millimeters.
-import ./geometry { Point, to_mm }
-
-pub data Vector { x: F64 = 0.0, y: F64 = 0.0 }
-
-pub fn Vector.to(place: Point) -> Vector { Vector { x: to_mm(place.x), y: to_mm(place.y) } }
-
-pub fn Vector.plus(self, other: Vector) -> Vector { Vector { x: @x + other.x, y: @y + other.y } }
-
-pub fn Vector.minus(self, other: Vector) -> Vector { Vector { x: @x - other.x, y: @y - other.y } }
-
-pub fn Vector.times(self, scale: F64) -> Vector { Vector { x: @x * scale, y: @y * scale } }
-
-pub fn Vector.length(self) -> F64 { (@x * @x + @y * @y).sqrt() }
-
-pub fn Vector.toward(self, goal: Vector, stride: F64) -> Vector {
-  way = goal.minus(self)
-  if way.length() <= stride { goal } else { @plus(way.times(stride / way.length())) }
-}
+// Upright boxes on the sheet, and how to part them. Lengths are in millimeters.
+import ./vector { Vector }
 
 // `half` is from the middle to a corner.
 pub data Rect { middle: Vector, half: Vector }

@@ -1,8 +1,7 @@
 // The planets on the sheet, with their little gauges and the company that they're keeping.
 import page
 import ./bodies { Body }
-import ./boxes { Vector }
-import ./drafting { line_between, moved_to }
+import ./drafting { line_between, moved_by, moved_to }
 import ./fingers
 import ./geometry { Point, half_width, mm_between }
 import ./goodwill { closeness }
@@ -10,6 +9,7 @@ import ./grip { planet_at }
 import ./names { Leaders, Name }
 import ./planets { Planet }
 import ./session
+import ./vector { Vector }
 
 // A press that strays no further than this is only a click.
 const slack_pixels = 5.0
@@ -141,7 +141,7 @@ view Tubes(voter: Planet) {
   live name = session.tags.name(voter)
   live corner = @name.middle.minus(Vector { x: @width / 2.0, y: @name.half.y + 4.0 })
 
-  <g transform="translate({@corner.x.to_fixed(1)} {@corner.y.to_fixed(1)}) scale(1 -1)">
+  <g transform="{moved_by(@corner)} scale(1 -1)">
     <path class="rack" d="M-2 -2 V{tube_height + 1.0} H{@width + 2.0} V-2 Z"/>
     for i, rival in @rivals key i {
       middle = tube_width * (F64(i) + 0.5)

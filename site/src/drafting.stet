@@ -1,17 +1,23 @@
 // The draftsman's instruments, which turn measurements in millimeters into SVG.
 import ./geometry { Point, to_mm }
+import ./vector { Vector }
 
-pub fn moved_to(place: Point) -> Text { "translate({to_mm(place.x)} {to_mm(place.y)})" }
+pub fn coordinates(place: Point) -> Text { "{to_mm(place.x)} {to_mm(place.y)}" }
+
+// A Vector may have any number of decimals, so it's cut down to tenths of a millimeter.
+pub fn rounded_coordinates(spot: Vector) -> Text { "{spot.x.to_fixed(1)} {spot.y.to_fixed(1)}" }
+
+pub fn moved_to(place: Point) -> Text { "translate({coordinates(place)})" }
+
+pub fn moved_by(offset: Vector) -> Text { "translate({rounded_coordinates(offset)})" }
 
 pub fn turned_by(degrees: F64) -> Text { "rotate({degrees.floor_mod(360.0).to_fixed(2)})" }
 
-pub fn line_between(a: Point, b: Point) -> Text {
-  "M{to_mm(a.x)} {to_mm(a.y)} L{to_mm(b.x)} {to_mm(b.y)}"
-}
+pub fn line_between(a: Point, b: Point) -> Text { "M{coordinates(a)} L{coordinates(b)}" }
 
 pub fn polar(radius: F64, degrees: F64) -> Text {
   angle = degrees.to_radians()
-  "{(radius * angle.cos()).to_fixed(1)} {(radius * angle.sin()).to_fixed(1)}"
+  rounded_coordinates(Vector { x: radius * angle.cos(), y: radius * angle.sin() })
 }
 
 // Repeats a piece of path at even steps round a circle, giving it each one's angle in degrees.

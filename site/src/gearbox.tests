@@ -1,6 +1,6 @@
 import test_tabs { BrowserTab, css, role, wait }
-import ./boxes { Vector }
 import ./helpers { angle_of, gap, number_in, on_sheet, open_page, place_of, shown_setting }
+import ./vector { Vector }
 
 with test_tabs
 

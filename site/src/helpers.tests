@@ -1,8 +1,8 @@
 // Helpers with which the page tests open the page, work it and read its drawing.
 import test_tabs { BrowserTab, becomes_true, css, open_blank_tab, role }
-import ./boxes { Vector }
 import ./planets { Planet }
 import ./svg_text { numbers_in, points_in }
+import ./vector { Vector }
 
 // Four frames a second are enough to keep the machine in step with the clock. Each bell takes
 // one frame more, which shows the final readings.

@@ -1,6 +1,6 @@
 import test_tabs { BrowserTab, css, wait }
-import ./boxes { Vector }
 import ./helpers { angle_of, gap, number_in, on_sheet, open_page, place_of }
+import ./vector { Vector }
 
 with test_tabs
 

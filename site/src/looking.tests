@@ -1,10 +1,10 @@
 // Pinching, zooming and resizing, none of which may rig the race.
 import test_tabs { BrowserTab, css, role, wait }
-import ./boxes { Vector }
 import ./helpers {
   board_row, moment, on_sheet, open_page, pixels_per_mm, place_of, point_at_place, slide_to,
 }
 import ./planets { Planet }
+import ./vector { Vector }
 
 with test_tabs
 

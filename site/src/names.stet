@@ -1,9 +1,10 @@
 // The planets' names, and the leaders that say whose each one is.
-import ./boxes { Rect, Vector }
-import ./drafting { moved_to }
+import ./boxes { Rect }
+import ./drafting { moved_by, moved_to, rounded_coordinates }
 import ./geometry { Point }
 import ./planets { Planet }
 import ./tags { Tags }
+import ./vector { Vector }
 
 // This has to be less than the margin that the tags keep round each name.
 const padding = Vector { x: 3.0, y: 0.5 }
@@ -13,7 +14,7 @@ pub view Name(planet: Planet, tags: Tags) {
   <text
     font-size={tags.font_size}
     fill={planet.color}
-    transform="translate({at(tags.name(planet).middle)})"
+    transform={moved_by(tags.name(planet).middle)}
   >
     {planet.title}
   </text>
@@ -37,7 +38,7 @@ pub view Leaders(places: [Point], tags: Tags) {
       half = name.half.plus(padding)
       <g data-frame={planet.name} transform={moved_to(places[Int(planet)])}>
         <rect
-          transform="translate({at(name.middle.minus(half))})"
+          transform={moved_by(name.middle.minus(half))}
           width={2.0 * half.x}
           height={2.0 * half.y}
         />
@@ -54,7 +55,5 @@ fn pointer(planet: Planet, tags: Tags) -> Text {
   broad = Vector {}.toward(Vector { x: -base.y, y: base.x }, reach)
   narrow = broad.times(0.3)
   corners = [tip.plus(narrow), base.plus(broad), base.minus(broad), tip.minus(narrow)]
-  "M{corners.map(corner => at(corner)).join(" L")} Z"
+  "M{corners.map(rounded_coordinates).join(" L")} Z"
 }
-
-fn at(point: Vector) -> Text { "{point.x.to_fixed(1)} {point.y.to_fixed(1)}" }

@@ -1,10 +1,10 @@
 // Nudging from the page, and what it does to the sheet, the forecast, a rehearsal and the fixer.
 import test_tabs { BrowserTab, becomes_true, css, role, wait }
-import ./boxes { Vector }
 import ./helpers {
   angle_of, board_in, forecast, gap, hurry_to_bell, in_pencil, moment, on_sheet, open_page,
   place_of, places, shown_setting, slide_to,
 }
+import ./vector { Vector }
 
 with test_tabs
 

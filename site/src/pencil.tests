@@ -1,9 +1,9 @@
 import test_tabs { css, wait }
-import ./boxes { Vector }
 import ./helpers {
   arrows, gap, hurry_to_bell, in_pencil, moment, on_sheet, open_page, place_of, places,
   point_at_place, set_all_in_step, slide_to,
 }
+import ./vector { Vector }
 
 with test_tabs
 

@@ -4,7 +4,7 @@ import ./wash
 
 // A flower, with each pen's line in its planet's color. A finished one has washes under its lines.
 pub view Petals(flower: Flower, is_washed: Bool = false, ...g) {
-  <g fill="none" fill-opacity="0.1" stroke-linejoin="round" ...>
+  <g fill="none" fill-opacity={wash.opacity} stroke-linejoin="round" ...>
     if is_washed {
       for pen in Planet.all {
         <polygon data-wash={pen.name} points={wash.outline(flower.trail(pen))} fill={pen.color}/>

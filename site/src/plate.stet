@@ -26,7 +26,7 @@ pub fn engraving(reign: Reign) -> Html {
       <circle r="480" stroke="#5f87bd"/>
       <path d="{ticks(120, 472.0, 480.0)}" stroke="#5f87bd"/>
       <g transform="scale({scale})" stroke-width="{1.6 / scale}" stroke-linejoin="round"
-        fill-opacity="0.1">{washes}{lines}</g>
+        fill-opacity="{wash.opacity}">{washes}{lines}</g>
       <path d="{rays(12, 14.0, 34.0)}" stroke="#ffd36b"/>
       <circle r="10" fill="{reign.color()}"/>
       <g fill="#eaf3ff" text-anchor="middle" font-family="Palatino, Georgia, serif">

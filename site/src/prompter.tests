@@ -1,9 +1,9 @@
 import test_tabs { BrowserTab, css, role, wait }
-import ./boxes { Vector }
 import ./helpers {
   angle_of, board_in, board_row, hurry_to_bell, moment, number_in, on_sheet, open_page, place_of,
   set_all_in_step, slide_to,
 }
+import ./vector { Vector }
 
 with test_tabs
 

@@ -1,7 +1,7 @@
 import test_tabs { BrowserTab, css, role, wait }
-import ./boxes { Vector }
 import ./helpers { hurry_to_bell, on_sheet, open_page, place_of }
 import ./svg_text { numbers_in, points_in }
+import ./vector { Vector }
 
 with test_tabs
 

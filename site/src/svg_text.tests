@@ -1,6 +1,6 @@
 // Helpers with which the tests read numbers back out of SVG. They share no code with the page's own
 // writing or reading of it.
-import ./boxes { Vector }
+import ./vector { Vector }
 
 // The numbers in a transform, a path, a viewBox or a list of points.
 pub fn numbers_in(svg: Str) -> List<F64> {

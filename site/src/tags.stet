@@ -1,11 +1,12 @@
 // Where each planet's name and gauges go. They share a tag, which looks a moment ahead, and glides
 // to another berth beside its planet if its own is about to be crowded. It needs a good reason to
 // change berths, so it doesn't flicker. Lengths are in millimeters.
-import ./boxes { Rect, Vector }
+import ./boxes { Rect }
 import ./geometry { Point, half_width }
 import ./orrery { Orrery }
 import ./planets { Planet }
 import ./race { beat_ms }
+import ./vector { Vector }
 
 const margin = 4.0
 const crown_radius = 66.0

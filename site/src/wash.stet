@@ -4,8 +4,11 @@
 //
 // Lengths are in the whole tenths of a millimeter that the line is drawn in. Their products are
 // then exact, so strokes that meet at one point are always seen to.
-import ./boxes { Vector }
 import ./flower { Trail }
+import ./vector { Vector }
+
+// How strongly a wash is painted, on the page and in a saved file.
+pub const opacity = 0.1
 
 // A straight piece of the line, taken in one direction.
 data Stroke { from: Vector, way: Vector }
@@ -39,11 +42,7 @@ pub fn outline(trail: Trail) -> Text {
 
 // Each piece comes twice, since the walk may take it either way.
 fn Line.new(trail: Trail) -> Line {
-  numbers = trail.points.replace(",", " ")
-    .words()
-    .list()
-    .map(word => (10.0 * (word.to_float() else panic("a trail has only numbers"))).round())
-  corners = numbers.chunks(2).map(pair => Vector { x: pair[0], y: pair[1] })
+  corners = trail.corners_in_tenths()
   var strokes = List<Stroke>(), widest = 0.0
   for i in 1..corners.size {
     (a, b) = (corners[i - 1], corners[i])
@@ -85,23 +84,19 @@ fn Footing.next(self, line: Line) -> Footing {
 // How far along each of them two strokes meet, or would if they were longer. Two that are in line
 // meet at the end of the first.
 fn Stroke.meeting(self, other: Stroke) -> (F64, F64)? {
-  (gap, slant) = (other.from.minus(@from), cross(@way, other.way))
+  (gap, slant) = (other.from.minus(@from), @way.cross(other.way))
   if slant != 0.0 {
-    return (cross(gap, other.way) / slant, cross(gap, @way) / slant)
+    return (gap.cross(other.way) / slant, gap.cross(@way) / slant)
   }
 
-  if cross(gap, @way) != 0.0 { return none }
-  (1.0, dot(@way.minus(gap), other.way) / dot(other.way, other.way))
+  if gap.cross(@way) != 0.0 { return none }
+  (1.0, @way.minus(gap).dot(other.way) / other.way.dot(other.way))
 }
 
 // This grows with the angle of a turn to the right, from over -2 to 2 for an about-face. Unlike an
 // angle, it's exactly the same for any two strokes that point the same way.
 fn rightward(before: Vector, after: Vector) -> F64 {
-  (ahead, right) = (dot(before, after), cross(before, after))
+  (ahead, right) = (before.dot(after), before.cross(after))
   size = 1.0 - ahead / (ahead.abs() + right.abs())
   if right < 0.0 { -size } else { size }
 }
-
-fn dot(a: Vector, b: Vector) -> F64 { a.x * b.x + a.y * b.y }
-
-fn cross(a: Vector, b: Vector) -> F64 { a.x * b.y - a.y * b.x }
