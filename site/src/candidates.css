@@ -1,7 +1,6 @@
 .handshake { stroke: white; stroke-linecap: round; }
 .glow { stroke-width: 56; }
 .dots { stroke-width: 5; stroke-dasharray: 0 9; }
-.rack { fill: #0a2447dd; stroke: var(--faded); }
 
 .planets { cursor: grab; }
 .planets:active { cursor: grabbing; }

@@ -1,7 +1,8 @@
 import test_tabs { BrowserTab, css, role, wait }
 import ./helpers {
-  gap, on_sheet, open_page, pixels_per_mm, place_of, point_at_place, shown_setting,
+  chosen_by_press, gap, on_sheet, open_page, pixels_per_mm, place_of, point_at_place, shown_setting,
 }
+import ./vector { Vector }
 
 with test_tabs
 
@@ -78,60 +79,6 @@ test "only the main button seizes a planet" {
   expect tab.texts(css("[role=tab][aria-selected=true]")) == ["Rime"]
   tab.click(css(on_sheet("bombast")))
   expect tab.texts(css("[role=tab][aria-selected=true]")) == ["Bombast"]
-}
-
-// Presses a point of the sheet, and returns the name of the planet that's then chosen.
-fn seized_at(tab: BrowserTab, place: Vector) -> Text {
-  point_at_place(tab, place)
-  tab.pointer_down()
-  tab.pointer_up()
-  tab.texts(css("[role=tab][aria-selected=true]"))[0]
-}
-
-test "a press on Bombast seizes Bombast, though Duchess is passing" {
-  set_time_limit(2m)
-  tab = open_page()
-  wait(1.25s)
-  expect gap(tab, on_sheet("bombast"), on_sheet("duchess")) < 37.0
-  place = place_of(tab, on_sheet("bombast"))
-  expect seized_at(tab, place) == "Bombast"
-  expect tab.attribute(css(".candidate:has(.aimed-at)"), "data-planet") == "bombast"
-}
-
-// The planets whose rims come within so many millimeters of a point, going by the drawing.
-fn planets_within(margin: F64, places: [Vector], spot: Vector) -> List<Planet> {
-  Planet.all.filter(planet => places[Int(planet)].minus(spot).length() < planet.radius + margin)
-}
-
-test "in every close pass, a press on a planet or just beside it seizes that planet" {
-  set_time_limit(4m)
-  tab = open_page()
-  if each(false, true) {
-    tab.click("Hurry")
-    wait(4s)
-  }
-
-  var pressed = Set<Planet>()
-  for _ in 0..36 {
-    wait(250ms)
-    places = Planet.all.map(planet => place_of(tab, on_sheet(planet.name)))
-    for i, planet in Planet.all {
-      for other in places {
-        way = other.minus(places[i])
-        if not (0.0 < way.length() < 60.0) { continue }
-
-        // These are just inside and just outside the rim, on the side that faces the other planet.
-        for past_rim in [-3.0, 3.0] {
-          spot = places[i].plus(way.times((planet.radius + past_rim) / way.length()))
-          if planets_within(past_rim + 4.0, places, spot) != [planet] { continue }
-          expect seized_at(tab, spot) == planet.title
-          pressed.add(planet)
-        }
-      }
-    }
-  }
-
-  expect pressed.size == 6
 }
 
 test "a hand that rests on Rime doesn't undo what the fixer has done for it" {
@@ -241,7 +188,7 @@ test "a planet that's caught anywhere in a slide comes to rest where it's droppe
     rime = place_of(tab, on_sheet("rime"))
 
     // A click doesn't stop the slide.
-    expect seized_at(tab, rime) == "Rime" and tab.value("Arm") == "{setting}"
+    expect chosen_by_press(tab, rime) == "Rime" and tab.value("Arm") == "{setting}"
     share = F64(dropped_at) / rime.length()
     tab.pointer_down()
     point_at_place(tab, rime.times(share))

@@ -1,21 +1,6 @@
 // Dragging a planet toward or away from the axle sets the length of its arm.
-import ./geometry { Point, mm_between }
 import ./machine { Length, longest_arm, notch_mm, shortest_arm }
 import ./planets { Planet }
-
-// The planet that a press is meant for: the topmost one under it, or else the one with the nearest
-// rim. `places` are in the order of the ballot, which is the order that they're drawn in.
-pub fn planet_at(pointer: Point, places: [Point]) -> Planet {
-  Planet.all.reversed()
-      .min_by(planet => max(mm_between(pointer, places[Int(planet)]) - planet.radius, 0.0))
-    else panic("there's always a planet")
-}
-
-test "a small planet can be seized in front of a large one, and the large one round its edge" {
-  places = [900, 800, 700, 0, 600, 5].map(mm => Point.from_mm(F64(mm), 0.0))
-  seized = [-30.0, -10.0, 0.0, 17.0, 20.0].map(mm => planet_at(Point.from_mm(mm, 0.0), places))
-  expect seized == [:bombast, :bombast, :rime, :rime, :bombast]
-}
 
 // When the planet was seized, its arm was set to `length` and had slid as far as `extent_mm`, and
 // the pointer was `radius_mm` from the axle. No hand is quite still, so a press isn't a drag until

@@ -122,3 +122,11 @@ pub fn slide_to(tab: BrowserTab, before_bell: Duration) {
 
 // The moment that a rehearsal shows, or nothing while it's closed.
 pub fn moment(tab: BrowserTab) -> Text { tab.texts(css(".prompter h2 small")).join("") }
+
+// Presses a place on the sheet, and returns the name of the planet that's then chosen.
+pub fn chosen_by_press(tab: BrowserTab, place: Vector) -> Text {
+  point_at_place(tab, place)
+  tab.pointer_down()
+  tab.pointer_up()
+  tab.texts(css("[role=tab][aria-selected=true]"))[0]
+}

@@ -1,7 +1,5 @@
 import test_tabs { BrowserTab, css, wait }
-import ./helpers {
-  number_in, on_sheet, open_page, pixels_per_mm, place_of, point_at_place, slide_to,
-}
+import ./helpers { number_in, on_sheet, open_page, pixels_per_mm, place_of, slide_to }
 import ./svg_text { points_in }
 
 with test_tabs
@@ -40,17 +38,6 @@ test "the names and gauges that are drawn keep clear of each other and of the cr
     slide_to(tab, before_bell)
     check_clear(tab, Planet.all.map(planet => ".pencil[data-planet={planet.name}] text"))
   }
-}
-
-test "a press on the ruler's name, out beyond its crown, chooses the ruler" {
-  set_time_limit(2m)
-  tab = open_page()
-  wait(22s)
-  name = place_of(tab, "{on_sheet("bombast")} text")
-  point_at_place(tab, name)
-  tab.pointer_down()
-  tab.pointer_up()
-  expect name.length() > 66.0 and tab.texts(css("[aria-selected=true]")) == ["Bombast"]
 }
 
 // `layer` selects the real machine or the sketch, and `drawn` its planets.

@@ -9,7 +9,8 @@ import ./session
 import ./tags { Tags }
 
 pub view Sketch(scene: Scene) {
-  var tags = Tags(session.tags.font_size, 0.0)
+  // A pencil planet carries no gauges, so its name needs no headroom.
+  var tags = Tags(session.tags.font_size)
 
   task place_names {
     restart on scene

@@ -11,6 +11,7 @@ import ./race { beat_ms }
 import ./realm { Realm }
 import ./rehearsal { Scene, rehearse }
 import ./tags { Tags }
+import ./tubes
 
 // The page opens late in the old Sun's reign, so that the first election isn't long in coming.
 const opening_ms = 25_000
@@ -19,8 +20,6 @@ const opening_ms = 25_000
 const longest_frame_ms = 250
 
 const hurry_factor = 5
-
-const gauges_mm = 39.0
 
 pub type Pace = paused | steady | hurried
 
@@ -32,7 +31,7 @@ pub var pace: Pace = if Window.matches_media("(prefers-reduced-motion: reduce)")
 
 var realm = Realm(Machine())
 
-pub var tags = Tags(F64(font_sizes[0]), gauges_mm)
+pub var tags = Tags(F64(font_sizes[0]), headroom: tubes.headroom)
 
 // The planet whose arm the controls work on.
 pub var chosen = Planet.rime
@@ -61,7 +60,7 @@ task open_late {
 }
 
 fn letter_afresh(font_size: F64) {
-  @tags = Tags(font_size, gauges_mm)
+  @tags = Tags(font_size, headroom: tubes.headroom)
   @tags.settle(@orrery.places(), @orrery.ruler)
 }
 

@@ -79,8 +79,8 @@ fn half_of_name(planet: Planet, font_size: F64) -> Vector {
 
 pub type Tags { pub readonly font_size: F64, headroom: F64, tags: List<Tag> }
 
-// `headroom` is kept above each name, for the gauges.
-pub fn Tags.new(font_size: F64, headroom: F64) -> Tags {
+// `headroom` is kept above each name, for its gauges if it has any.
+pub fn Tags.new(font_size: F64, headroom: F64 = 0.0) -> Tags {
   tags = Planet.all.map(planet => {
     half = half_of_name(planet, font_size).plus(Vector { x: margin, y: margin + headroom / 2.0 })
     berth = Berth(planet, half, 0.0, 0)

@@ -1,6 +1,7 @@
 import ./ballots { points_along_arrows }
 import ./lettering { font_sizes }
 import ./machine { Arm, Machine, Setting }
+import ./tubes
 
 data Survey { deepest_overlap: F64 = 0.0, longest_step: F64 = 0.0, shivers: Int = 0 }
 
@@ -25,7 +26,7 @@ fn deepest_overlap(tags: Tags, orrery: Orrery) -> F64 {
 // reversed in the next frame, and again in the one after. Once in a hundred frames, the next planet
 // gets `presses` nudges.
 fn survey(machine: Machine, font_size: F64, presses: Int = 0) -> Survey {
-  var orrery = Orrery(machine), tags = Tags(font_size, 39.0), found = Survey {}
+  var orrery = Orrery(machine), tags = Tags(font_size, headroom: tubes.headroom), found = Survey {}
   var last_steps = [Vector {}; 6], has_turned = [false; 6]
   tags.settle(orrery.places(), none)
   for frame in 0..5500 {
@@ -96,7 +97,7 @@ test "six planets in one spot have their tags spread out" {
 }
 
 test "names that are settled on a still picture are clear, wherever they were before" {
-  var orrery = Orrery(Machine()), tags = Tags(F64(font_sizes[each(0..font_sizes.size)]), 0.0)
+  var orrery = Orrery(Machine()), tags = Tags(F64(font_sizes[each(0..font_sizes.size)]))
   beats = each(1, 37)
   for _ in 0..400 {
     for _ in 0..beats { _ = orrery.run(50) }
@@ -112,7 +113,7 @@ test "names and gauges that are lettered afresh are clear, at any moment" {
   size = F64(font_sizes[each(0..font_sizes.size)])
   for _ in 0..1600 {
     _ = orrery.run(50)
-    var tags = Tags(size, 39.0)
+    var tags = Tags(size, headroom: tubes.headroom)
     tags.settle(orrery.places(), orrery.ruler)
     expect deepest_overlap(tags, orrery) == 0.0
   }
@@ -120,7 +121,7 @@ test "names and gauges that are lettered afresh are clear, at any moment" {
 
 test "a name gives up its berth to an arrow, and doesn't go back for no reason" {
   places = [-400, -200, 200, 400, -300, 300].map(mm => Point.from_mm(F64(mm), F64(mm % 200) * 3.0))
-  var tags = Tags(15.0, 0.0)
+  var tags = Tags(15.0)
   first = tags.name(:cinder)
   tags.settle(places, none, arrows: [Vector.to(places[0]).plus(first.middle)])
   second = tags.name(:cinder)

@@ -1,0 +1,1 @@
+.rack { fill: #0a2447dd; stroke: var(--faded); }
