@@ -1,8 +1,7 @@
-import extra/zoomable { Zoomable }
 import widgets/toasts
 import widgets/tooltips
 import ./clock { Clock }
-import ./fingers
+import ./dragging { Pinchable }
 import ./gearbox { Gearbox }
 import ./hustings { Hustings }
 import ./keys
@@ -21,16 +20,7 @@ view Page() {
     </header>
     <div class="stage">
       <Clock/>
-      <Zoomable
-        label="The sheet"
-        most={4.0}
-        fills={true}
-        on.pointerdown={fingers.land_to_look(event)}
-        on.pointerup={fingers.lift(event)}
-        on.pointercancel={fingers.lift(event)}
-      >
-        <Sheet/>
-      </Zoomable>
+      <Pinchable><Sheet/></Pinchable>
     </div>
     <Prompter/>
     <div class="desk"><Gearbox/><Hustings/><TitleBlock/></div>

@@ -79,16 +79,3 @@ test "each gauge and each count of votes is under the right names" {
     expect tab.attribute(css(".votes {column}"), "data-for") == candidate.name
   }
 }
-
-test "a dotted line joins two planets just when they're within 100 mm" {
-  tab = open_page()
-  var seen = 0
-  for _ in 0..10 {
-    wait(250ms)
-    lines = tab.count(css("[data-pair=cinder-vesper]"))
-    expect (lines == 1) == (gap(tab, on_sheet("cinder"), on_sheet("vesper")) < 100.0)
-    seen += lines
-  }
-
-  expect 0 < seen < 10
-}

@@ -1,9 +1,8 @@
 // The page's state, and the clock that drives it.
 import page
 import widgets/toasts
+import ./dragging
 import ./fixer { Search }
-import ./geometry { to_mm }
-import ./grip { Grip }
 import ./lettering { font_size_for, font_sizes }
 import ./machine { Gear, Length, Machine, Nudge, Setting }
 import ./planets { Planet }
@@ -36,9 +35,6 @@ pub var tags = Tags(F64(font_sizes[0]), headroom: tubes.headroom)
 // The planet whose arm the controls work on.
 pub var chosen = Planet.rime
 
-// A drag goes on setting its arm's length, so whatever else sets lengths has to end it.
-var grip: Grip? = none
-
 // Which of the rehearsal's scenes its slider is at, or none while it's closed.
 pub var cue: Int? = none
 
@@ -46,7 +42,6 @@ pub live orrery = @realm.orrery
 pub live chronicle = @realm.chronicle
 pub live forecast = @realm.forecast
 pub live setting = @orrery.race.machine.setting(@chosen)
-pub live in_hand = @grip?.planet
 pub live past = @chronicle.past
 pub live poll = @orrery.race.gauges.poll()
 pub live seconds_to_bell = @orrery.race.ms_to_bell().ceil_div(1000)
@@ -75,7 +70,10 @@ task letter_to_fit {
 }
 
 task keep_time {
-  run while @pace != :paused and @grip is none and not call_fixer.running and not @is_rehearsing
+  run while @pace != :paused
+    and not dragging.is_under_way
+    and not call_fixer.running
+    and not @is_rehearsing
 
   var last_frame = await next_frame_ms()
   loop {
@@ -121,18 +119,18 @@ pub fn close_rehearsal() { @cue = none }
 pub fn choose(planet: Planet) { @chosen = planet }
 
 pub fn unrig() {
-  @grip = none
+  dragging.keep()
   for planet in Planet.all { @realm.adjust(planet, Machine().setting(planet)) }
 }
 
 pub fn swap_gear(gear: Gear) { @realm.adjust(@chosen, Setting { ..@setting, gear }) }
 
 pub fn stretch_arm(length: Length) {
-  @grip = none
+  dragging.keep()
   set_length(@chosen, length)
 }
 
-fn set_length(planet: Planet, length: Length) {
+pub fn set_length(planet: Planet, length: Length) {
   @realm.adjust(planet, Setting { ..@orrery.race.machine.setting(planet), length })
 }
 
@@ -165,49 +163,12 @@ pub action call_fixer() {
 fn carry_out(search: Search) {
   proved require search.has_found()
 
-  @grip = none
+  dragging.keep()
   plan = @realm.carry_out(search)
   if plan.is_empty() {
     toasts.show("{search.favorite.title} is going to win already. The fixer keeps the fee.")
   } else {
     report = plan.map(tweak => tweak.sentence()).join(" ")
     toasts.show("Nobody saw a thing. {report}", duration: 8s)
-  }
-}
-
-// A hand on a planet stops the clockwork, or the planet would be carried out from under it.
-pub fn seize(planet: Planet, pointer: Int, radius_mm: F64, slack_mm: F64) {
-  if @grip is not none { return }
-  choose(planet)
-  extent_mm = to_mm(@orrery.race.machine.arm(planet).extent)
-  @grip = Grip { planet, pointer, length: @setting.length, extent_mm, radius_mm, slack_mm }
-}
-
-pub fn pull(pointer: Int, radius_mm: F64) {
-  var held = @grip else return
-  if held.pointer != pointer { return }
-  length = held.move_to(radius_mm)
-  set_length(held.planet, length)
-  @grip = held
-}
-
-pub fn let_go(pointer: Int) {
-  if @grip?.pointer == pointer { @grip = none }
-}
-
-pub fn lose_pointer(pointer: Int) {
-  if @grip?.pointer == pointer { cancel_pull() }
-}
-
-// A drag that's interrupted leaves the arm as it was.
-pub fn cancel_pull() {
-  if @grip.take() is some(held) { set_length(held.planet, held.length) }
-}
-
-// A button that's released in another window may never be reported.
-task let_go_on_blur {
-  loop {
-    await Window.wait_for(["blur"])
-    cancel_pull()
   }
 }
