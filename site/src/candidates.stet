@@ -7,15 +7,16 @@ import ./goodwill { closeness }
 import ./names { Leaders, Name }
 import ./planets { Planet }
 import ./session
+import ./tagging
 import ./tubes { Tubes }
 
 pub view Candidates() {
-  <Leaders places={session.orrery.places()} tags={session.tags}/>
+  <Leaders places={session.orrery.places()} tags={tagging.tags}/>
 
   // The gauges go underneath, so that they never hide a passing planet.
   for voter in Planet.all {
     <g data-tubes={voter.name} transform={moved_to(session.orrery.place(voter))}>
-      <Tubes voter={voter} tags={session.tags}/>
+      <Tubes voter={voter} tags={tagging.tags}/>
     </g>
   }
   for i, planet in Planet.all key i {
@@ -49,6 +50,6 @@ view Candidate(planet: Planet, is_aimed_at: Bool) {
   >
     <circle class="handle" class.aimed-at={is_aimed_at} r={handle_radius}/>
     <Body planet={planet}/>
-    <Name planet={planet} tags={session.tags}/>
+    <Name planet={planet} tags={tagging.tags}/>
   </g>
 }

@@ -13,6 +13,7 @@ import ./drag { Drag }
 import ./fingers
 import ./geometry { Point, mm_between, to_mm }
 import ./session
+import ./tagging
 
 // A press that strays no further than this is only a click.
 const slack_pixels = 5.0
@@ -26,7 +27,7 @@ pub live is_under_way = @current is not none
 
 // The planet that's being dragged, or else the one that a press would take.
 pub live aimed_at =
-  @current?.planet else planet_meant(@pointer, session.orrery.places(), session.tags)
+  @current?.planet else planet_meant(@pointer, session.orrery.places(), tagging.tags)
 
 // This goes round the planets, and hears every press on one.
 pub view Draggable(children: view(), ...g) {

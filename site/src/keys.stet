@@ -1,4 +1,5 @@
 import widgets/shortcuts { Command }
+import ./clock
 import ./machine { Nudge, gears }
 import ./planets { Planet, planet_count }
 import ./prompter
@@ -33,8 +34,8 @@ pub fn press(event: KeyEvent) {
   order = @listener.press(event, commands) else return
   if event.repeat { return }
   match order {
-    :pause => session.toggle_pause()
-    :hurry => session.toggle_hurry()
+    :pause => clock.toggle_pause()
+    :hurry => clock.toggle_hurry()
     :rehearse => prompter.toggle()
     :next_planet => session.choose(Planet.all[(Int(session.chosen) + 1) % planet_count])
     :next_gear =>

@@ -6,11 +6,12 @@ import ./names { Leaders, Name }
 import ./planets { Planet }
 import ./rehearsal { Scene }
 import ./session
+import ./tagging
 import ./tags { Tags }
 
 pub view Sketch(scene: Scene) {
   // A pencil planet carries no gauges, so its name needs no headroom.
-  var tags = Tags(session.tags.font_size)
+  var tags = Tags(tagging.tags.font_size)
 
   task place_names {
     restart on scene

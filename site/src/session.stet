@@ -1,36 +1,14 @@
-// The page's state, and the clock that drives it.
-import page
+// The page's state.
 import widgets/toasts
 import ./dragging
 import ./fixer { Search }
-import ./lettering { font_size_for, font_sizes }
 import ./machine { Gear, Length, Machine, Nudge, Setting }
 import ./planets { Planet }
 import ./race { beat_ms }
 import ./realm { Realm }
 import ./rehearsal { Scene, rehearse }
-import ./tags { Tags }
-import ./tubes
-
-// The page opens late in the old Sun's reign, so that the first election isn't long in coming.
-const opening_ms = 25_000
-
-// A hidden tab gets no frames, so a long gap between two counts as a short one.
-const longest_frame_ms = 250
-
-const hurry_factor = 5
-
-pub type Pace = paused | steady | hurried
-
-pub var pace: Pace = if Window.matches_media("(prefers-reduced-motion: reduce)") {
-  :paused
-} else {
-  :steady
-}
 
 var realm = Realm(Machine())
-
-pub var tags = Tags(F64(font_sizes[0]), headroom: tubes.headroom)
 
 // The planet whose arm the controls work on.
 pub var chosen = Planet.rime
@@ -44,70 +22,11 @@ pub live forecast = @realm.forecast
 pub live setting = @orrery.race.machine.setting(@chosen)
 pub live past = @chronicle.past
 pub live poll = @orrery.race.gauges.poll()
-pub live seconds_to_bell = @orrery.race.ms_to_bell().ceil_div(1000)
 pub live is_rehearsing = @cue is not none
 pub live scenes = if @is_rehearsing { rehearse(@orrery) } else { List<Scene>() }
 pub live scene = @cue.map(i => @scenes[i])
 
-task open_late {
-  @realm.advance(opening_ms)
-  letter_afresh(@tags.font_size)
-}
-
-fn letter_afresh(font_size: F64) {
-  @tags = Tags(font_size, headroom: tubes.headroom)
-  @tags.settle(@orrery.places(), @orrery.ruler)
-}
-
-// The whole sheet just fits its frame, which keeps its size through a zoom.
-task letter_to_fit {
-  await page.watch_rect(".zoomable-frame", found => {
-    frame = found else return
-    is_phone = Window.matches_media("(max-width: 600px), (max-height: 500px)")
-    size = F64(font_size_for(min(frame.width, frame.height).floor().to_int_clamped(), is_phone))
-    if size != @tags.font_size { letter_afresh(size) }
-  })
-}
-
-task keep_time {
-  run while @pace != :paused
-    and not dragging.is_under_way
-    and not call_fixer.running
-    and not @is_rehearsing
-
-  var last_frame = await next_frame_ms()
-  loop {
-    now = await next_frame_ms()
-    ms = min(now - last_frame, longest_frame_ms)
-    speed = if @pace == :hurried { hurry_factor } else { 1 }
-    advance(min(ms * speed, @orrery.race.ms_to_next_showing()))
-    last_frame = now
-  }
-}
-
-fn next_frame_ms() -> Int { (await Window.next_frame()).round().to_int_clamped() }
-
-fn advance(ms: Int) {
-  if ms >= @orrery.race.ms_to_bell() { @pace = :steady }
-
-  var left = ms
-  while left > 0 {
-    step = min(left, @orrery.race.ms_to_beat())
-    @realm.advance(step)
-    @tags.follow(@orrery, step)
-    left -= step
-  }
-}
-
-pub fn toggle_pause() {
-  if @is_rehearsing { return }
-  @pace = if @pace == :paused { :steady } else { :paused }
-}
-
-pub fn toggle_hurry() {
-  if @is_rehearsing { return }
-  @pace = if @pace == :hurried { :steady } else { :hurried }
-}
+pub fn advance(ms: Int) { @realm.advance(ms) }
 
 // A rehearsal opens at the bell. It leaves the pace alone, so that the clock goes on as before.
 pub fn open_rehearsal() { @cue = @orrery.race.ms_to_bell().ceil_div(beat_ms) }

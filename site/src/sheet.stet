@@ -10,6 +10,7 @@ import ./pencil { Sketch }
 import ./petals { Petals }
 import ./planets { Planet }
 import ./session
+import ./tagging
 
 // How long the ballots stay on the sheet after a bell.
 const ballots_ms = 3000
@@ -42,7 +43,7 @@ pub view Sheet() {
       }
       <Candidates/>
     </g>
-    if session.scene is some(scene) { <Sketch key="{session.tags.font_size}" scene={scene}/> }
+    if session.scene is some(scene) { <Sketch key="{tagging.tags.font_size}" scene={scene}/> }
   </svg>
 }
 
