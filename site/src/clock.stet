@@ -1,6 +1,7 @@
 // The clock that drives the machine, its countdown, and the buttons that set its pace.
 import icons { Icon }
 import ./dragging
+import ./fixing
 import ./prompter { RehearseButton }
 import ./session
 import ./tagging
@@ -29,7 +30,7 @@ task open_late {
 task keep_time {
   run while @pace != :paused
     and not dragging.is_under_way
-    and not session.call_fixer.running
+    and not fixing.call_fixer.running
     and not session.is_rehearsing
 
   var last_frame = await next_frame_ms()

@@ -4,9 +4,11 @@ import widgets/tabs
 import ./apparatus { Cog }
 import ./bodies { Badge }
 import ./chronicle { margin }
+import ./fixing { FixerButton }
 import ./gearing { teeth_of }
 import ./machine { Gear, Nudge, gears, longest_arm, notch_mm, shortest_arm }
 import ./planets { Planet }
+import ./rigging
 import ./session
 
 pub view Gearbox() {
@@ -30,14 +32,7 @@ pub view Gearbox() {
       </div>
     </tabs.Panel>
     <Forecast/>
-    <button on.click={session.call_fixer()}>
-      <Icon name={icons.wrench}/>
-      if session.call_fixer.running {
-        "The fixer has stopped the clock…"
-      } else {
-        "Call the fixer for {session.chosen.title}"
-      }
-    </button>
+    <FixerButton/>
   </section>
 }
 
@@ -46,7 +41,7 @@ pub view Gearbox() {
 view Nudgers() {
   <div class="nudgers">
     for nudge in Nudge.all {
-      <button on.click={session.nudge(nudge)}>
+      <button on.click={rigging.nudge(nudge)}>
         <Icon name={if nudge == :clockwise { icons.redo } else { icons.undo }}/>
         "Nudge {nudge.name}"
       </button>
@@ -72,7 +67,7 @@ view SpareGear(gear: Gear) {
   <button
     aria-label="{@teeth} teeth"
     aria-pressed={session.setting.gear == gear}
-    on.click={session.swap_gear(gear)}
+    on.click={rigging.swap_gear(gear)}
   >
     <svg
       viewBox="{-@half} {-@half} {2.0 * @half} {2.0 * @half}"
@@ -95,7 +90,7 @@ view ArmSlider() {
       max={longest_arm}
       step={notch_mm}
       value={session.setting.length}
-      on.input={session.stretch_arm(value)}
+      on.input={rigging.stretch_arm(value)}
     />
     <span class="value" id="length">"{session.setting.length} mm"</span>
   </div>
@@ -110,7 +105,7 @@ view Reverser() {
       <Icon name={if @is_reversed { icons.rotate_ccw } else { icons.rotate_cw }}/>
       if @is_reversed { "Counterclockwise" } else { "Clockwise" }
     </span>
-    <button on.click={session.reverse_wheel()}>"Reverse"</button>
+    <button on.click={rigging.reverse_wheel()}>"Reverse"</button>
   </div>
 }
 

@@ -1,8 +1,10 @@
 import widgets/shortcuts { Command }
 import ./clock
+import ./fixing
 import ./machine { Nudge, gears }
 import ./planets { Planet, planet_count }
 import ./prompter
+import ./rigging
 import ./session
 
 pub type Order =
@@ -39,9 +41,9 @@ pub fn press(event: KeyEvent) {
     :rehearse => prompter.toggle()
     :next_planet => session.choose(Planet.all[(Int(session.chosen) + 1) % planet_count])
     :next_gear =>
-      session.swap_gear(gears.first_where(gear => gear > session.setting.gear) else gears[0])
-    :reverse_wheel => session.reverse_wheel()
-    :nudge(nudge) => session.nudge(nudge)
-    :call_fixer => session.call_fixer()
+      rigging.swap_gear(gears.first_where(gear => gear > session.setting.gear) else gears[0])
+    :reverse_wheel => rigging.reverse_wheel()
+    :nudge(nudge) => rigging.nudge(nudge)
+    :call_fixer => fixing.call_fixer()
   }
 }

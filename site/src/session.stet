@@ -1,8 +1,7 @@
-// The page's state.
-import widgets/toasts
-import ./dragging
-import ./fixer { Search }
-import ./machine { Gear, Length, Machine, Nudge, Setting }
+// The page's state: the realm, the chosen planet and the rehearsal. The controls change the realm
+// by way of rigging.stet, since some changes also have to end a drag or send the fixer away.
+import ./fixer { Search, Tweak }
+import ./machine { Length, Machine, Nudge, Setting }
 import ./planets { Planet }
 import ./race { beat_ms }
 import ./realm { Realm }
@@ -37,57 +36,16 @@ pub fn close_rehearsal() { @cue = none }
 
 pub fn choose(planet: Planet) { @chosen = planet }
 
-pub fn unrig() {
-  dragging.keep()
-  for planet in Planet.all { @realm.adjust(planet, Machine().setting(planet)) }
-}
-
-pub fn swap_gear(gear: Gear) { @realm.adjust(@chosen, Setting { ..@setting, gear }) }
-
-pub fn stretch_arm(length: Length) {
-  dragging.keep()
-  set_length(@chosen, length)
-}
+pub fn adjust(planet: Planet, to: Setting) { @realm.adjust(planet, to) }
 
 pub fn set_length(planet: Planet, length: Length) {
-  @realm.adjust(planet, Setting { ..@orrery.race.machine.setting(planet), length })
+  adjust(planet, Setting { ..@orrery.race.machine.setting(planet), length })
 }
 
-pub fn reverse_wheel() {
-  @realm.adjust(@chosen, Setting { ..@setting, is_reversed: not @setting.is_reversed })
-}
+pub fn nudge(planet: Planet, nudge: Nudge) { @realm.nudge(planet, nudge) }
 
-// The fixer is sent away here, since it wouldn't notice two nudges that cancel between its looks.
-pub fn nudge(nudge: Nudge) {
-  call_fixer.stop()
-  @realm.nudge(@chosen, nudge)
-}
-
-// A plan only suits the moment that it was made for. So the clock stops during the search, and the
-// search is dropped if anyone else tinkers.
-pub action call_fixer() {
-  skip if running
-
-  var search = Search(@orrery.race, @chosen)
-  while @orrery.race == search.untouched {
-    match search.work() {
-      :searching => await sleep(1ms)
-      :found => return carry_out(search)
-      :gave_up =>
-        return toasts.show("The fixer can't find a way in time. Ask again after the bell.")
-    }
-  }
-}
-
-fn carry_out(search: Search) {
+pub fn carry_out(search: Search) -> List<Tweak> {
   proved require search.has_found()
 
-  dragging.keep()
-  plan = @realm.carry_out(search)
-  if plan.is_empty() {
-    toasts.show("{search.favorite.title} is going to win already. The fixer keeps the fee.")
-  } else {
-    report = plan.map(tweak => tweak.sentence()).join(" ")
-    toasts.show("Nobody saw a thing. {report}", duration: 8s)
-  }
+  @realm.carry_out(search)
 }

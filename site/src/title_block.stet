@@ -6,7 +6,7 @@ import ./chime
 import ./goodwill { reach_mm }
 import ./keys
 import ./race { term_ms }
-import ./session
+import ./rigging
 
 pub view TitleBlock() {
   var shows_rules = false
@@ -23,7 +23,7 @@ pub view TitleBlock() {
       <button aria-pressed={chime.is_on} on.click={chime.toggle()}>
         <Icon name={if chime.is_on { icons.bell_ring } else { icons.bell_off }}/> "Sound"
       </button>
-      <button data-tip="Put back the maker's gears, arms and wheels" on.click={session.unrig()}>
+      <button data-tip="Put back the maker's gears, arms and wheels" on.click={rigging.unrig()}>
         <Icon name={icons.undo_2}/> "Unrig"
       </button>
     </div>
