@@ -1,5 +1,6 @@
 // Portraits of the planets and the old Sun, each drawn about the origin.
 import ./drafting { rays, ticks }
+import ./geometry { crown_radius }
 import ./planets { Planet }
 
 table markings(planet: Planet) -> Str {
@@ -29,11 +30,11 @@ pub view Badge(planet: Planet) {
 
 pub view Crown() {
   <g class="crown">
-    <circle class="guide" r="66"/>
-    <path class="guide" d={ticks(4, 66.0, 92.0)}/>
+    <circle class="guide" r={crown_radius}/>
+    <path class="guide" d={ticks(4, crown_radius, 92.0)}/>
     <path class="beams" d={ticks(12, 31.0, 54.0)} transform="rotate(15)"/>
-    <path class="rays" d={rays(12, 31.0, 66.0)}/>
-    <path class="beams" d={ticks(12, 31.0, 66.0)}/>
+    <path class="rays" d={rays(12, 31.0, crown_radius)}/>
+    <path class="beams" d={ticks(12, 31.0, crown_radius)}/>
     <circle class="band" r="31"/>
     <circle r="26"/>
   </g>

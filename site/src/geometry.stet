@@ -4,6 +4,9 @@ pub const hairs_per_mm = 100
 // The sheet has room for two of the longest arms end to end, so the scale never has to change.
 pub const half_width = 545.0
 
+// The crown's rays reach this far from the middle of its wearer, and the names keep outside them.
+pub const crown_radius = 66.0
+
 // A place on the sheet or in the machine, in hairs, with y pointing down.
 pub data Point { x: Int = 0, y: Int = 0 }
 

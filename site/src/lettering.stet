@@ -12,6 +12,7 @@ const sheet_mm = (2.0 * half_width).to_int_clamped()
 
 // The smallest size that can be read on a sheet that's so many pixels across.
 pub fn font_size_for(sheet_pixels: Int, is_phone: Bool) -> Int {
+  // The largest size, 54 mm of the sheet's 1,090, comes to 9 pixels once the sheet has 182.
   claim sheet_pixels < 182 or result * sheet_pixels >= 9 * 1090
 
   for size in font_sizes {

@@ -11,6 +11,11 @@
   from { stroke-opacity: 0.85; }
 }
 
+/* This alone says what counts as a phone, where the lines are heavier and the names are larger.
+   tagging.stet reads --is-phone to choose their size. */
 @media (max-width: 600px), (max-height: 500px) {
+  .drawing { --is-phone: yes; }
   .ink { stroke-width: 2.6; }
+  .drawing :global(.ballot) { stroke-width: 5.5; }
+  .drawing :global(.halo) { stroke-width: 14; }
 }

@@ -1,4 +1,5 @@
 // Keeps the real planets' tags in step with the orrery, and lettered to suit the sheet.
+import browser
 import page
 import ./lettering { font_size_for, font_sizes }
 import ./session
@@ -19,8 +20,13 @@ pub fn letter_afresh(font_size: F64) {
 task letter_to_fit {
   await page.watch_rect(".zoomable-frame", found => {
     frame = found else return
-    is_phone = Window.matches_media("(max-width: 600px), (max-height: 500px)")
-    size = F64(font_size_for(min(frame.width, frame.height).floor().to_int_clamped(), is_phone))
+    size = F64(font_size_for(min(frame.width, frame.height).floor().to_int_clamped(), is_phone()))
     if size != @tags.font_size { letter_afresh(size) }
   })
+}
+
+// sheet.css decides this, so that the names and the lines change together.
+fn is_phone() -> Bool {
+  sheet = document.query_selector(".drawing") else panic("the sheet is always on the page")
+  window.get_computed_style(sheet).get_property_value("--is-phone") != ""
 }

@@ -2,14 +2,13 @@
 // to another berth beside its planet if its own is about to be crowded. It needs a good reason to
 // change berths, so it doesn't flicker. Lengths are in millimeters.
 import ./boxes { Rect }
-import ./geometry { Point, half_width }
+import ./geometry { Point, crown_radius, half_width }
 import ./orrery { Orrery }
 import ./planets { Planet }
 import ./race { beat_ms }
 import ./vector { Vector }
 
 const margin = 4.0
-const crown_radius = 66.0
 const arrow_radius = 8.0
 const glide_mm_per_ms = 0.5
 const beats_ahead = 16
@@ -31,6 +30,8 @@ const cost_of_gliding = 0.005
 
 // Each beat counts for this share of the one before it.
 const discount = 0.85
+
+// A tag stays in its berth unless another is cheaper by this much.
 const least_saving = 0.3
 
 // Where the planets and the crown are at one moment, and some points along any arrows.
@@ -131,55 +132,75 @@ fn Tags.push_apart(edit self, now: Glimpse) {
   }
 }
 
-// The glimpses are `step_ms` apart, and the first is that long from now.
+// Each tag in turn takes the berth that's best, given where the others are bound. The glimpses are
+// `step_ms` apart, and the first is that long from now.
 fn Tags.choose_berths(edit self, glimpses: [Glimpse], step_ms: Int) {
-  for i, planet in Planet.all {
-    tag = copy @tags[i]
-    var to_beat = cost_of_gap * tag.berth.gap + @crowding(i, tag, glimpses, step_ms) - least_saving
-    for gap in gaps {
-      if cost_of_gap * gap >= to_beat { break }
-      for index in 0..berths_per_ring {
-        berth = Berth(planet, tag.half, gap, index)
-        fare = cost_of_gap * gap + cost_of_gliding * berth.offset.minus(tag.offset).length()
-        crowding = @crowding(i, Tag { ..tag, berth }, glimpses, step_ms, enough: to_beat - fare)
-        if crowding < to_beat - fare { (to_beat, @tags[i].berth) = (fare + crowding, berth) }
-      }
-    }
+  for owner in Planet.all {
+    @tags[Int(owner)].berth = @best_berth(owner, glimpses, step_ms)
   }
 }
 
-// The cost of all that planet i's tag would overlap on its way. It stops counting at `enough`.
+// A berth costs more for being crowded, far from its planet, or a long glide away.
+fn Tags.best_berth(self, owner: Planet, glimpses: [Glimpse], step_ms: Int) -> Berth {
+  tag = @tags[Int(owner)]
+  cost_of_staying = cost_of_gap * tag.berth.gap + @crowding(owner, tag, glimpses, step_ms)
+  var best = tag.berth, cost_to_beat = cost_of_staying - least_saving
+  for gap in gaps {
+    // The rings go outward, so once one is too far away to be worth it, so are the rest.
+    if cost_of_gap * gap >= cost_to_beat { break }
+    for index in 0..berths_per_ring {
+      berth = Berth(owner, tag.half, gap, index)
+      glide_mm = berth.offset.minus(tag.offset).length()
+      cost_if_clear = cost_of_gap * gap + cost_of_gliding * glide_mm
+      too_much = cost_to_beat - cost_if_clear
+      crowding = @crowding(owner, Tag { ..tag, berth }, glimpses, step_ms, stop_at: too_much)
+      if crowding < too_much { (best, cost_to_beat) = (berth, cost_if_clear + crowding) }
+    }
+  }
+
+  best
+}
+
+// The cost of all that a tag would overlap as it glides to its berth and stays there, where sooner
+// counts for more. To save time, it stops adding up once it has reached `stop_at`.
 fn Tags.crowding(
   self,
-  i: Int,
+  owner: Planet,
   tag: Tag,
   glimpses: [Glimpse],
   step_ms: Int,
-  enough: F64 = F64.infinity(),
+  stop_at: F64 = F64.infinity(),
 ) -> F64 {
   var total = 0.0, weight = 1.0
   for step, glimpse in glimpses {
-    if total >= enough { break }
-    ms = (step + 1) * step_ms
-    box = tag.box_at(glimpse.places[i], ms: ms)
-    reach = max(box.middle.x.abs() + box.half.x, box.middle.y.abs() + box.half.y)
-    var cost = max(reach - half_width, 0.0)
-    cost += cost_of_hiding_crown * box.way_off_circle(glimpse.crown, crown_radius).length()
-    for j, planet in Planet.all {
-      cost += cost_of_hiding_planet
-        * box.way_off_circle(glimpse.places[j], planet.radius - margin).length()
-      if j != i {
-        cost += box.way_off(@tags[j].box_at(glimpse.places[j], ms: ms)).length()
-      }
-    }
-
-    for point in glimpse.arrows {
-      cost += cost_of_hiding_arrow * box.way_off_circle(point, arrow_radius).length()
-    }
-
-    total += weight * cost
+    if total >= stop_at { break }
+    total += weight * @crowding_in(glimpse, owner, tag, (step + 1) * step_ms)
     weight *= discount
   }
 
   total
+}
+
+// The cost of what a tag overlaps in one glimpse, which is `ms` from now. Each overlap is measured
+// by the move that would clear it.
+fn Tags.crowding_in(self, glimpse: Glimpse, owner: Planet, tag: Tag, ms: Int) -> F64 {
+  box = tag.box_at(glimpse.places[Int(owner)], ms: ms)
+  var cost = mm_off_sheet(box)
+  cost += cost_of_hiding_crown * box.way_off_circle(glimpse.crown, crown_radius).length()
+  for i, planet in Planet.all {
+    place = glimpse.places[i]
+    cost += cost_of_hiding_planet * box.way_off_circle(place, planet.radius - margin).length()
+    if planet != owner { cost += box.way_off(@tags[i].box_at(place, ms: ms)).length() }
+  }
+
+  for point in glimpse.arrows {
+    cost += cost_of_hiding_arrow * box.way_off_circle(point, arrow_radius).length()
+  }
+
+  cost
+}
+
+fn mm_off_sheet(box: Rect) -> F64 {
+  reach = max(box.middle.x.abs() + box.half.x, box.middle.y.abs() + box.half.y)
+  max(reach - half_width, 0.0)
 }
