@@ -5,6 +5,7 @@ import ./orrery { Orrery, procession_ms }
 import ./planets { Planet }
 import ./promises
 import ./race { term_ms }
+import ./verdict { margin }
 
 // `count` is the board that elected the ruler. Reign 0 is the old Sun's, which has neither.
 pub data Reign {
@@ -142,12 +143,4 @@ fn Chronicle.inaugurate(edit self, poll: Poll) {
 pub fn Chronicle.terms_won(self, planet: Planet) -> Int {
   earlier = @past.count(reign => reign.ruler == some(planet))
   if @current.ruler == some(planet) { earlier + 1 } else { earlier }
-}
-
-// How the winner wins, as in "with 3 votes".
-pub fn margin(poll: Poll) -> Text {
-  votes = poll.votes_for(poll.winner())
-  if votes == 0 { return "by default, with no votes cast" }
-  is_tied = Planet.all.count(planet => poll.votes_for(planet) == votes) > 1
-  "with {votes.with_noun("vote", "votes")}{if is_tied { ", on a tie-break" } else { "" }}"
 }

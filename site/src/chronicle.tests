@@ -92,16 +92,6 @@ test "a planet that's returned to office makes a new promise" {
   expect Planet.all.map(planet => chronicle.terms_won(planet)) == [0, 2, 0, 2, 2, 0]
 }
 
-test "the margin says when it took a tie-break, or nobody voted" {
-  var poll = Poll { readings: [[0; 6]; 6] }
-  expect margin(poll) == "by default, with no votes cast"
-  poll.readings[0][1] = 5
-  poll.readings[1][0] = 5
-  expect margin(poll) == "with 1 vote, on a tie-break"
-  poll.readings[2][1] = 5
-  expect margin(poll) == "with 2 votes"
-}
-
 test "each elected reign keeps the board from just before its bell" {
   var orrery = Orrery(Machine()), chronicle = Chronicle()
   var boards: List<Poll?> = [none]

@@ -4,6 +4,7 @@ import ./gearing { teeth_of }
 import ./machine { Length, Machine, Setting, gears }
 import ./planets { Planet, planet_count }
 import ./race { Race, term_ms }
+import ./wording { listed }
 
 const trial_lengths: List<Length> = [60, 85, 110, 135, 160, 190, 220, 250]
 
@@ -38,7 +39,7 @@ pub fn Search.new(race: Race, favorite: Planet) -> Search {
   Search { favorite, untouched: race, best: race, best_poll: race.forecast() }
 }
 
-// Does about a frame's worth of work. Rehearsals get shorter toward the bell, so more of them fit.
+// Does about a frame's worth of work. Forecasts get quicker toward the bell, so more of them fit.
 pub fn Search.work(edit self) -> Progress {
   claim if result == :found { @best.forecast().winner() == @favorite and @has_found() }
 
@@ -50,7 +51,7 @@ pub fn Search.work(edit self) -> Progress {
   :searching
 }
 
-// Rehearses the rest of the term with one more setting.
+// Makes a forecast with one more setting, and keeps that setting if it helps.
 fn Search.step(edit self) -> Progress {
   claim if result == :found { @best.forecast().winner() == @favorite and @has_found() }
 
@@ -138,11 +139,4 @@ fn changes(from: Setting, to: Setting) -> List<Text> {
   phrases
 }
 
-pub fn Tweak.sentence(self) -> Text {
-  listed = match changes(@from, @to) {
-    [first, second, third] => "{first}, {second} and {third}"
-    phrases => phrases.join(" and ")
-  }
-
-  "{@planet.title} now has {listed}."
-}
+pub fn Tweak.sentence(self) -> Text { "{@planet.title} now has {listed(changes(@from, @to))}." }

@@ -3,13 +3,13 @@ import icons { Icon }
 import widgets/tabs
 import ./apparatus { Cog }
 import ./bodies { Badge }
-import ./chronicle { margin }
 import ./fixing { FixerButton }
 import ./gearing { teeth_of }
 import ./machine { Gear, Nudge, gears, longest_arm, notch_mm, shortest_arm }
 import ./planets { Planet }
 import ./rigging
 import ./session
+import ./verdict { margin }
 
 pub view Gearbox() {
   <section class="gearbox">

@@ -167,10 +167,10 @@ pub fn Race.nudge(edit self, planet: Planet, nudge: Nudge) {
 pub fn Race.forecast(self) -> Poll {
   claim @is_heading_for(result)
 
-  var rehearsal = copy self
+  var later = copy self
   loop {
-    invariant every poll: Poll { rehearsal.is_heading_for(poll) == @is_heading_for(poll) }
+    invariant every poll: Poll { later.is_heading_for(poll) == @is_heading_for(poll) }
 
-    if rehearsal.run(rehearsal.ms_to_beat()) is some(poll) { return poll }
+    if later.run(later.ms_to_beat()) is some(poll) { return poll }
   }
 }

@@ -8,7 +8,7 @@ import ./orrery { Orrery }
 import ./planets { Planet }
 import ./race { has_one_outcome, term_ms }
 
-// A forecast rehearses the rest of the term, so it's only made again after a change or a bell.
+// A forecast plays out the rest of the term, so it's only made again after a change or a bell.
 pub type Realm {
   pub readonly orrery: Orrery,
   pub readonly chronicle: Chronicle,
@@ -97,7 +97,7 @@ pub fn Realm.carry_out(edit self, search: Search) -> List<Tweak> {
     @adjust(tweak.planet, tweak.to)
   }
 
-  // The real race is now the very one that the fixer rehearsed, so it ends in the same way.
+  // The real race is now the very one that the fixer tried, so it ends in the same way.
   proof {
     prove every i, arm in @orrery.race.machine.arms { arm == search.best.machine.arms[i] } by {
       prove @orrery.race.machine.setting(Planet.all[i])

@@ -1,6 +1,7 @@
 // What settled an election, and how to say so.
 import ./election { Poll }
 import ./planets { Planet }
+import ./wording { listed }
 
 type Decider = votes | goodwill | ballot_order
 
@@ -26,6 +27,14 @@ fn tied_on_votes(poll: Poll) -> List<Planet> {
 
 fn is_level_on_goodwill(poll: Poll, rival: Planet) -> Bool {
   poll.goodwill_toward(rival) == poll.goodwill_toward(poll.winner())
+}
+
+// How the winner wins, as in "with 3 votes".
+pub fn margin(poll: Poll) -> Text {
+  votes = poll.votes_for(poll.winner())
+  if votes == 0 { return "by default, with no votes cast" }
+  aside = if decider(poll) == :votes { "" } else { ", on a tie-break" }
+  "with {votes.with_noun("vote", "votes")}{aside}"
 }
 
 pub fn sentence(poll: Poll) -> Text {
@@ -59,8 +68,3 @@ pub fn sentence(poll: Poll) -> Text {
 }
 
 fn names(planets: [Planet]) -> Text { listed(planets.map(planet => "{planet.title}")) }
-
-fn listed(items: [Text]) -> Text {
-  if items.size <= 2 { return items.join(" and ") }
-  "{items[..items.size - 1].join(", ")} and {items[items.size - 1]}"
-}

@@ -26,3 +26,13 @@ test "if nobody votes, all six are level" {
     == "Cinder, Vesper, Moss, Bombast, Duchess and Rime were level on 0 votes and 0 goodwill, "
       + "so Rime won as the latest on the ballot."
 }
+
+test "the margin says when it took a tie-break, or nobody voted" {
+  var poll = Poll { readings: [[0; 6]; 6] }
+  expect margin(poll) == "by default, with no votes cast"
+  poll.readings[0][1] = 5
+  poll.readings[1][0] = 5
+  expect margin(poll) == "with 1 vote, on a tie-break"
+  poll.readings[2][1] = 5
+  expect margin(poll) == "with 2 votes"
+}
