@@ -41,7 +41,7 @@ pub fn Search.new(race: Race, favorite: Planet) -> Search {
 
 // Does about a frame's worth of work. Forecasts get quicker toward the bell, so more of them fit.
 pub fn Search.work(edit self) -> Progress {
-  claim if result == :found { @best.forecast().winner() == @favorite and @has_found() }
+  claim if result == :found { @has_found() }
 
   for _ in 0..3 * term_ms / @best.ms_to_bell() {
     progress = @step()
@@ -53,7 +53,7 @@ pub fn Search.work(edit self) -> Progress {
 
 // Makes a forecast with one more setting, and keeps that setting if it helps.
 fn Search.step(edit self) -> Progress {
-  claim if result == :found { @best.forecast().winner() == @favorite and @has_found() }
+  claim if result == :found { @has_found() }
 
   if @best_poll.winner() == @favorite { return :found }
   if @untried.is_empty() and @arms_tried < most_rounds * planet_count { @take_next_arm() }

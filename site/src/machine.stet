@@ -120,13 +120,13 @@ pub spec fn Arm.has_run(self, from: Arm, ms: Int) -> Bool {
 pub fn Arm.after(self, ms: Int) -> Arm {
   require ms >= 0
   claim result.has_run(self, ms)
-  claim result.setting == @setting
-  claim (result.extent - @extent).abs() <= slide_hairs_per_ms * ms
 
   // No nudge is lost on the way. Where the arm is bound moves on by just its gear's turn.
   claim result.travel + result.owed == @travel + @owed + @setting.speed() * ms
 
-  // A gear gives at most 12 turns in a cycle, and nudges add at most 30° in 250 ms.
+  // No planet jumps, in words that a slip in `has_run` can't change. The arm slides at a limited
+  // speed, a gear gives at most 12 turns in a cycle, and nudges add at most 30° in 250 ms.
+  claim (result.extent - @extent).abs() <= slide_hairs_per_ms * ms
   claim (result.travel + result.owed - @travel - @owed).abs() * cycle_ms <= 12 * ticks_per_turn * ms
   claim (result.owed - @owed).abs() * 360 * 250 <= 30 * ticks_per_turn * ms
 

@@ -105,15 +105,10 @@ pub fn Orrery.run(edit self, ms: Int) -> Poll? {
     @ruler == old @ruler
   }
 
-  claim every planet: Planet {
-    @race.machine.arm(planet) == (old @race).machine.arm(planet).after(ms)
-  }
-
-  claim if result is not none { @race.gauges.is_empty() }
-
-  // Holding office gives no edge in the race.
+  // Holding office gives no edge. The race goes just as `Race.run` says, so the arms move on as
+  // they were set, and a bell empties the gauges.
   claim @race == (old @race).after(ms)
-  claim @race.machine.has_run(old @race.machine, ms)
+
   claim every poll: Poll {
     if (old @race).is_heading_for(poll) {
       if result is none { @race.is_heading_for(poll) } else { result == some(poll) }

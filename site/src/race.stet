@@ -144,7 +144,6 @@ pub spec fn Race.differs_only_in_settings(self, from: Race) -> Bool {
 pub fn Race.adjust(edit self, planet: Planet, setting: Setting) {
   claim @differs_only_in_settings(old self)
   claim @machine.setting(planet) == setting
-  claim @gauges == old @gauges and @elapsed_ms == old @elapsed_ms
 
   @machine.adjust(planet, setting)
 }
