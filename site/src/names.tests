@@ -82,6 +82,12 @@ test "each leader tapers from the frame round a name to that name's planet, smal
   for planet in Planet.all { check_leader(tab, ".sketch", ".pencil", planet, pixels) }
 }
 
+test "the leaders are drawn over the flower, and under the gauges and the names" {
+  tab = open_page()
+  expect tab.count(css(".leaders ~ .ink")) == 0 and tab.count(css(".ink ~ .leaders")) == 1
+  expect tab.count(css(".leaders ~ [data-tubes], .leaders ~ .planets text")) == 12
+}
+
 // The smallest font size of the six names, in pixels on the screen.
 fn lettering(tab: BrowserTab, drawn: Str) -> F64 {
   sizes =
