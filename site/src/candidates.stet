@@ -16,7 +16,7 @@ pub view Candidates() {
   // The gauges go underneath, so that they never hide a passing planet.
   for voter in Planet.all {
     <g data-tubes={voter.name} transform={moved_to(session.orrery.place(voter))}>
-      <Tubes voter={voter} tags={tagging.tags}/>
+      <Tubes voter={voter} name={tagging.tags.name(voter)}/>
     </g>
   }
   for i, planet in Planet.all key i {

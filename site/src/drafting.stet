@@ -15,9 +15,10 @@ pub fn turned_by(degrees: F64) -> Text { "rotate({degrees.floor_mod(360.0).to_fi
 
 pub fn line_between(a: Point, b: Point) -> Text { "M{coordinates(a)} L{coordinates(b)}" }
 
+// This runs hundreds of times a frame, so it doesn't go by way of a Vector.
 pub fn polar(radius: F64, degrees: F64) -> Text {
   angle = degrees.to_radians()
-  rounded_coordinates(Vector { x: radius * angle.cos(), y: radius * angle.sin() })
+  "{(radius * angle.cos()).to_fixed(1)} {(radius * angle.sin()).to_fixed(1)}"
 }
 
 // Repeats a piece of path at even steps round a circle, giving it each one's angle in degrees.

@@ -1,9 +1,9 @@
 // The little gauges on the sheet. A voter carries a tube for each of its rivals above its name,
 // with a bead over the one that has its vote. Lengths are in millimeters.
+import ./boxes { Rect }
 import ./drafting { moved_by }
 import ./planets { Planet }
 import ./session
-import ./tags { Tags }
 import ./vector { Vector }
 
 const tube_width = 7.0
@@ -18,13 +18,12 @@ const bead_radius = 4.0
 // The room that has to be kept clear above each name.
 pub const headroom = gap_above_name + tube_height + bead_rise + bead_radius
 
-// It's drawn about the planet's middle.
-pub view Tubes(voter: Planet, tags: Tags) {
+// It's drawn about the planet's middle, from which `name` is measured too.
+pub view Tubes(voter: Planet, name: Rect) {
   live rivals = Planet.all.filter(planet => planet != voter)
   live width = tube_width * F64(@rivals.size)
   live vote = session.poll.vote(voter)
-  live name = tags.name(voter)
-  live corner = @name.middle.minus(Vector { x: @width / 2.0, y: @name.half.y + gap_above_name })
+  live corner = name.middle.minus(Vector { x: @width / 2.0, y: name.half.y + gap_above_name })
 
   <g transform="{moved_by(@corner)} scale(1 -1)">
     <path class="rack" d="M-2 -2 V{tube_height + 1.0} H{@width + 2.0} V-2 Z"/>
